@@ -1,6 +1,8 @@
 // Helpers that the other tests share.
+import time { Date }
 import ./contract { Age }
 import ./party { Party, Traveler }
+import ./stay { Stay }
 
 const names = ["Ann", "Bob", "Cy", "Di", "Ed", "Flo", "Gus", "Hal"]
 
@@ -13,4 +15,10 @@ pub fn party_aged(ages: [Age]) -> Party {
   var party = Party.new()
   for traveler in travelers_aged(ages) { party.add(traveler) }
   party
+}
+
+pub fn date(text: Str) -> Date { Date.parse(text) else panic("that isn't a date") }
+
+pub fn stay_from(arrival: Str, nights: Int) -> Stay {
+  Stay { arrival: date(arrival), departure: date(arrival).plus_days(nights) else panic("too long") }
 }
