@@ -1,0 +1,49 @@
+// The prices here were worked out by hand from the sample contract.
+import ./contract { Age }
+import ./fixtures { stay_from, travelers_aged }
+
+const low = "2027-04-10"
+const mid = "2027-06-05"
+const high = "2027-07-17"
+
+fn sample_bill(room_name: Str, ages: [Age], arrival: Str, nights: Int) -> Bill {
+  terms = Contract.sample()
+  room = terms.rooms.first_where(each => each.name == room_name) else panic("no such room")
+  bill_for(terms, room, stay_from(arrival, nights).stretches(terms.seasons), travelers_aged(ages))
+}
+
+fn one_night(room_name: Str, ages: [Age], night: Str) -> List<Price> {
+  sample_bill(room_name, ages, night, 1).charges[0].fares.map(fare => fare.price)
+}
+
+test "the single supplement follows the season, and is only for someone alone" {
+  expect sample_bill("Double", [40], "2027-05-28", 2).total() == 48 + 66 + 28
+  expect sample_bill("Double", [40, 40], mid, 1).total() == 132
+  expect sample_bill("Double", [40, 0], mid, 1).total() == 66
+}
+
+test "a discount for two paying adults isn't earned by one, even with a teenager at full price" {
+  expect one_night("Triple", [40, 18, 8], high) == [99, 99, 49.50]
+  expect one_night("Triple", [40, 17, 8], high) == [99, 99, 99]
+}
+
+test "the first child is the eldest in the age range, in whatever order they're listed" {
+  expect one_night("Family", [4, 40, 14, 9, 40], high) == [78.40, 112, 89.60, 56, 112]
+}
+
+test "triplets are a first, a second and a third child" {
+  expect one_night("Family", [40, 40, 6, 6, 6], high) == [112, 112, 56, 78.40, 112]
+}
+
+test "an age range includes both of its ends" {
+  prices = [1, 2, 11, 12, 15, 16].map(age => one_night("Family", [40, 40, age], high)[2])
+  expect prices == [0, 56, 56, 89.60, 89.60, 112]
+}
+
+test "a child gets only their largest discount, of those for that season and room" {
+  expect one_night("Triple", [40, 40, 8], low) == [52, 52, 0]
+  expect one_night("Triple", [40, 40, 8], mid) == [71.50, 71.50, 35.75]
+  expect one_night("Triple", [40, 40, 14], mid) == [71.50, 71.50, 71.50]
+}
+
+test "half a cent is rounded up" { expect one_night("Triple", [40, 8], mid) == [71.50, 60.78] }
