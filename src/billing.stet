@@ -1,18 +1,22 @@
 // The bill for one room, for the whole stay.
-import ./contract { Contract, Name, Names, Rate, RoomType }
+import ./contract { Contract, Name, Names, Offer, RoomType }
 import ./fares { Fare }
 import ./money { Money, Price }
 import ./party { Traveler }
 import ./stay { Stretch }
 
 // What a room costs in one season. There's a fare for each of the bill's guests, in their order.
-pub data Charge { stretch: Stretch, fares: List<Fare>, supplement: Price }
+// The free nights are the last ones of the stretch.
+pub data Charge { stretch: Stretch, fares: List<Fare>, supplement: Price, free_nights: Size = 0 }
+  where free_nights <= stretch.nights
 
-pub data Bill { room: Name, guests: List<Traveler>, charges: List<Charge> }
+pub data Bill { room: Name, guests: List<Traveler>, charges: List<Charge>, offer: Name? = none }
 
 pub fn Charge.per_night(self) -> Money { @fares.sum(fare => fare.price) + @supplement }
 
-pub fn Charge.total(self) -> Money { @per_night() * @stretch.nights }
+pub fn Charge.paid_nights(self) -> Int { @stretch.nights - @free_nights }
+
+pub fn Charge.total(self) -> Money { @per_night() * @paid_nights() }
 
 pub fn Bill.total(self) -> Money { @charges.sum(charge => charge.total()) }
 
@@ -24,7 +28,13 @@ pub fn is_open(room: RoomType, stretches: [Stretch]) -> Bool {
   stretches.all(stretch => room.rates.has(stretch.season))
 }
 
-fn charge_for(terms: Contract, room: RoomType, stretch: Stretch, guests: [Traveler]) -> Charge {
+fn charge_for(
+  terms: Contract,
+  room: RoomType,
+  stretch: Stretch,
+  guests: [Traveler],
+  with_child_discounts: Bool,
+) -> Charge {
   // Only someone who sleeps alone pays a single supplement.
   claim guests.size == 1 or result.supplement == 0
 
@@ -36,7 +46,9 @@ fn charge_for(terms: Contract, room: RoomType, stretch: Stretch, guests: [Travel
 
   rate = room.rates.get(stretch.season) else panic("only a room that's open is billed")
   discounts = terms.child_discounts.filter(
-    discount => is_among(discount.seasons, stretch.season) and is_among(discount.rooms, room.name)
+    discount => with_child_discounts
+      and is_among(discount.seasons, stretch.season)
+      and is_among(discount.rooms, room.name)
   )
   Charge {
     stretch,
@@ -48,8 +60,59 @@ fn charge_for(terms: Contract, room: RoomType, stretch: Stretch, guests: [Travel
   }
 }
 
-// The room has to be open on all of these nights.
-pub fn bill_for(terms: Contract, room: RoomType, stretches: [Stretch], guests: [Traveler]) -> Bill {
-  charges = stretches.map(stretch => charge_for(terms, room, stretch, guests))
+fn nights_earned(offer: Offer, nights: Size) -> Size {
+  claim (result > 0) == (nights >= offer.stay)
+
+  // An offer never gives away the whole stay.
+  claim result == 0 or result < nights
+
+  times = if offer.repeats { nights / offer.stay } else { min(nights / offer.stay, 1) }
+  times * (offer.stay - offer.pay)
+}
+
+// Only nights in the offer's seasons count toward it, and the cheapest of those become free.
+fn Bill.apply(edit self, offer: Offer) {
+  var counted = List<Size>()
+  for at, charge in reverse @charges {
+    if is_among(offer.seasons, charge.stretch.season) { counted.push(at) }
+  }
+
+  var left = nights_earned(offer, counted.sum(at => @charges[at].stretch.nights))
+  for at in counted.sorted_by(each => @charges[each].per_night()) {
+    free_nights = min(left, @charges[at].stretch.nights)
+    @charges[at].free_nights = free_nights
+    left -= free_nights
+  }
+
+  @offer = offer.name
+}
+
+fn bill_without_offer(
+  terms: Contract,
+  room: RoomType,
+  stretches: [Stretch],
+  guests: [Traveler],
+  with_child_discounts: Bool = true,
+) -> Bill {
+  charges = stretches.map(stretch => charge_for(terms, room, stretch, guests, with_child_discounts))
   Bill { room: room.name, guests, charges }
+}
+
+// Takes whichever one offer makes the room cheapest. The room has to be open on all of these
+// nights.
+pub fn bill_for(terms: Contract, room: RoomType, stretches: [Stretch], guests: [Traveler]) -> Bill {
+  claim result.room == room.name and result.guests == guests
+
+  // No offer makes a room dearer, even one that costs the children their discounts.
+  claim result.total() <= bill_without_offer(terms, room, stretches, guests).total()
+
+  var best = bill_without_offer(terms, room, stretches, guests)
+  for offer in terms.free_night_offers {
+    if not is_among(offer.rooms, room.name) { continue }
+    var offered = bill_without_offer(terms, room, stretches, guests, offer.with_child_discounts)
+    offered.apply(offer)
+    if offered.total() < best.total() { best = offered }
+  }
+
+  best
 }

@@ -47,3 +47,37 @@ test "a child gets only their largest discount, of those for that season and roo
 }
 
 test "half a cent is rounded up" { expect one_night("Triple", [40, 8], mid) == [71.50, 60.78] }
+
+test "the seventh night is free, and so is the fourteenth" {
+  totals = [6, 7, 13, 14].map(nights => sample_bill("Double", [40, 40], high, nights).total())
+  expect totals == [6 * 184, 6 * 184, 12 * 184, 12 * 184]
+  expect sample_bill("Double", [40, 40], high, 6).offer is none
+}
+
+test "a free night has no supplement either" {
+  expect sample_bill("Double", [40], high, 7).total() == 6 * (92 + 55)
+}
+
+test "the free night is in the cheaper season, whichever comes first" {
+  expect sample_bill("Double", [40, 40], "2027-07-09", 7).total() == 6 * 184
+  expect sample_bill("Double", [40, 40], "2027-08-22", 7).total() == 6 * 184
+}
+
+test "free nights that don't fit in the cheapest season go to the next" {
+  bill = sample_bill("Double", [40, 40], "2027-07-09", 14)
+  expect bill.charges.map(charge => charge.free_nights) == [1, 1]
+}
+
+test "nights outside an offer's seasons don't count toward it" {
+  expect sample_bill("Double", [40, 40], "2027-07-06", 4).offer == "4 for 3"
+  expect sample_bill("Double", [40, 40], "2027-07-07", 4).offer is none
+}
+
+test "offers don't stack, and one that doesn't repeat is given once" {
+  expect sample_bill("Double", [40, 40], low, 12).total() == 11 * 96
+}
+
+test "a room gives up its child discounts for an offer only if that's cheaper" {
+  expect sample_bill("Triple", [40, 40, 8], mid, 4).total() == 643.50  // 3 nights at 3 × 71.50
+  expect sample_bill("Triple", [40, 40, 8], low, 4).total() == 416     // 4 nights at 2 × 52
+}
