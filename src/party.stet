@@ -44,6 +44,13 @@ pub fn Party.everyone(self) -> Group {
 
 // The group's travelers, in the party's order.
 pub fn Party.members(self, group: Group) -> List<Traveler> {
+  claim result.size == range_list(0, @travelers.size).count(position => includes(group, position))
+  claim every traveler: Traveler {
+    result.has(traveler) == any position in 0..@travelers.size {
+      includes(group, position) and @travelers[position] == traveler
+    }
+  }
+
   var members = List<Traveler>()
   for position, traveler in @travelers {
     if includes(group, position) { members.push(traveler) }

@@ -1,15 +1,17 @@
 // Quotes a party's stay: works out who may have each room and at what price, and has the search
 // choose among those.
+part proofs/quote
+
 import time { Date }
 import ./billing { Bill }
 import ./contract { Age, Contract, RoomType }
 import ./fares { count_adults }
 import ./money { Money }
-import ./party { Group, Party }
+import ./party { Group, Party, includes, max_travelers }
 import ./search { Letting, Plan, Vacancy }
 import ./stay { Stay, Stretch }
 
-pub data Booking { group: Group, bill: Bill }
+pub data Booking { room_type: Size, group: Group, bill: Bill }
 
 pub data Arrangement { bookings: List<Booking> }
 
@@ -23,8 +25,54 @@ pub fn Arrangement.total(self) -> Money { @bookings.sum(booking => booking.bill.
 
 pub fn Quote.lowest_price(self) -> Money { @arrangements[0].total() }
 
+// Who may have a room to themselves.
+spec fn is_allowed(party: Party, group: Group, room: RoomType, adult_age: Age) -> Bool {
+  guests = party.members(group)
+  room.min_guests <= guests.size <= room.beds
+    and (any guest in guests { guest.age >= adult_age })
+    and (if room.max_adults is some(most) {
+      guests.count(guest => guest.age >= adult_age) <= most
+    } else {
+      true
+    })
+    and every wish in party.wishes {
+      if wish.sharing is :together {
+        includes(group, wish.first) == includes(group, wish.second)
+      } else {
+        not includes(group, wish.first) or not includes(group, wish.second)
+      }
+    }
+}
+
+// The room is open, these guests may have it, and their bill is the contract's.
+spec fn is_valid_booking(
+  terms: Contract,
+  party: Party,
+  stretches: [Stretch],
+  booking: Booking,
+) -> Bool {
+  terms.rooms.get(booking.room_type) is some(room)
+    and billing.is_open(room, stretches)
+    and is_allowed(party, booking.group, room, terms.adult_age)
+    and booking.bill == billing.bill_for(terms, room, stretches, party.members(booking.group))
+}
+
+// Every traveler is in exactly one room, the hotel has that many, and each is validly booked.
+spec fn is_valid(terms: Contract, party: Party, stretches: [Stretch], bookings: [Booking]) -> Bool {
+  (every position in 0..max_travelers {
+    bookings.count(booking => includes(booking.group, position))
+      == (if position < party.travelers.size { 1 } else { 0 })
+  })
+    and (every room_type, room in terms.rooms {
+      bookings.count(booking => booking.room_type == room_type) <= room.available
+    })
+    and every booking in bookings { is_valid_booking(terms, party, stretches, booking) }
+}
+
 // Whether just this group may sleep in such a room.
 pub fn may_occupy(party: Party, group: Group, room: RoomType, adult_age: Age) -> Bool {
+  claim result == is_allowed(party, group, room, adult_age)
+
   guests = party.members(group)
   adults = count_adults(guests, adult_age)
   room.min_guests <= guests.size <= room.beds
@@ -39,6 +87,12 @@ fn letting_for(
   room_type: Size,
   group: Group,
 ) -> Letting? {
+  claim (result is not none) == is_allowed(party, group, terms.rooms[room_type], terms.adult_age)
+  claim if result is some(letting) {
+    letting.price
+      == billing.bill_for(terms, terms.rooms[room_type], stretches, party.members(group)).total()
+  }
+
   room = terms.rooms[room_type]
   if not may_occupy(party, group, room, terms.adult_age) { return none }
   guests = party.members(group)
@@ -53,8 +107,16 @@ fn letting_for(
 // Every room that's open, up to one of each type for each traveler, which is all that they could
 // use.
 fn find_vacancies(terms: Contract, party: Party, stretches: [Stretch]) -> List<Vacancy> {
+  claim is_stock(terms, party, stretches, result)
+
   var vacancies = List<Vacancy>()
   for room_type, room in terms.rooms {
+    invariant every vacancy in vacancies { is_priced(terms, party, stretches, vacancy) }
+    invariant every kind, each in terms.rooms {
+      vacancies.count(vacancy => vacancy.room_type == kind)
+        == (if kind < room_type { usable(each, party, stretches) } else { 0 })
+    }
+
     if not billing.is_open(room, stretches) { continue }
     lettings = List.filled_by(
       search.group_count,
@@ -73,24 +135,52 @@ fn itemize(
   vacancies: [Vacancy],
   plan: Plan,
 ) -> Arrangement {
+  proved require is_stock(terms, party, stretches, vacancies)
+  proved require search.is_sound(vacancies, vacancies.size, party.everyone(), plan)
+
+  claim is_valid(terms, party, stretches, result.bookings)
+  claim result.total() == plan.total
+
   var bookings = List<Booking>()
   for at, group in plan.groups {
+    invariant every position in 0..max_travelers {
+      bookings.count(booking => includes(booking.group, position))
+        == plan.groups[..at].count(each => includes(each, position))
+    }
+
+    invariant every booking in bookings { is_valid_booking(terms, party, stretches, booking) }
+    invariant every kind: Size {
+      bookings.count(booking => booking.room_type == kind)
+        <= vacancies[..at].count(vacancy => vacancy.room_type == kind)
+    }
+
+    invariant bookings.sum(booking => booking.bill.total()).units
+      == search.cents(vacancies, plan.groups[..at])
+
     if group == 0 { continue }
-    room = terms.rooms[vacancies[at].room_type]
-    bill = billing.bill_for(terms, room, stretches, party.members(group))
-    bookings.push(Booking { group, bill })
+    room_type = vacancies[at].room_type
+    bill = billing.bill_for(terms, terms.rooms[room_type], stretches, party.members(group))
+    bookings.push(Booking { room_type, group, bill })
   }
 
   Arrangement { bookings }
 }
 
 fn best_arrangements(terms: Contract, party: Party, stretches: [Stretch]) -> List<Arrangement> {
+  claim every arrangement in result { is_valid(terms, party, stretches, arrangement.bookings) }
+
   vacancies = find_vacancies(terms, party, stretches)
   plans = search.best_plans(vacancies, party.everyone())
   plans.map(plan => itemize(terms, party, stretches, vacancies, plan))
 }
 
 pub fn Quote.new(terms: Contract, party: Party, stay: Stay) -> Quote {
+  claim if succeeds {
+    every arrangement in result.arrangements {
+      is_valid(terms, party, stay.stretches(terms.seasons), arrangement.bookings)
+    }
+  }
+
   if party.travelers.is_empty() { fail NoQuote.nobody }
   if count_adults(party.travelers, terms.adult_age) == 0 { fail NoQuote.no_adult }
   stretches = stay.stretches(terms.seasons) catch e { fail NoQuote.no_season(e.night) }
