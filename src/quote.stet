@@ -21,7 +21,11 @@ pub data Quote { terms: Contract, party: Party, stay: Stay, arrangements: List<A
 
 pub type NoQuote = nobody | no_adult | no_season(Date) | wishes_unmet | no_rooms
 
-pub fn Arrangement.total(self) -> Money { @bookings.sum(booking => booking.bill.total()) }
+pub fn Arrangement.total(self) -> Money {
+  claim result.units == cents(@bookings)
+
+  @bookings.sum(booking => booking.bill.total())
+}
 
 pub fn Quote.lowest_price(self) -> Money { @arrangements[0].total() }
 
@@ -67,6 +71,22 @@ spec fn is_valid(terms: Contract, party: Party, stretches: [Stretch], bookings: 
       bookings.count(booking => booking.room_type == room_type) <= room.available
     })
     and every booking in bookings { is_valid_booking(terms, party, stretches, booking) }
+}
+
+spec fn cents(bookings: [Booking]) -> Int { bookings.sum(booking => booking.bill.total().units) }
+
+// If there's any valid arrangement, then there's a first one here, and it costs no more.
+spec fn starts_with_cheapest(
+  terms: Contract,
+  party: Party,
+  stretches: [Stretch],
+  arrangements: [Arrangement],
+) -> Bool {
+  every rival: Arrangement {
+    if is_valid(terms, party, stretches, rival.bookings) {
+      arrangements.size > 0 and cents(arrangements[0].bookings) <= cents(rival.bookings)
+    }
+  }
 }
 
 // Whether just this group may sleep in such a room.
@@ -139,7 +159,7 @@ fn itemize(
   proved require search.is_sound(vacancies, vacancies.size, party.everyone(), plan)
 
   claim is_valid(terms, party, stretches, result.bookings)
-  claim result.total() == plan.total
+  claim cents(result.bookings) == plan.total.units
 
   var bookings = List<Booking>()
   for at, group in plan.groups {
@@ -154,8 +174,7 @@ fn itemize(
         <= vacancies[..at].count(vacancy => vacancy.room_type == kind)
     }
 
-    invariant bookings.sum(booking => booking.bill.total()).units
-      == search.cents(vacancies, plan.groups[..at])
+    invariant cents(bookings) == search.cents(vacancies, plan.groups[..at])
 
     if group == 0 { continue }
     room_type = vacancies[at].room_type
@@ -168,9 +187,18 @@ fn itemize(
 
 fn best_arrangements(terms: Contract, party: Party, stretches: [Stretch]) -> List<Arrangement> {
   claim every arrangement in result { is_valid(terms, party, stretches, arrangement.bookings) }
+  claim starts_with_cheapest(terms, party, stretches, result)
 
   vacancies = find_vacancies(terms, party, stretches)
   plans = search.best_plans(vacancies, party.everyone())
+  prove every rival: Arrangement {
+    if is_valid(terms, party, stretches, rival.bookings) {
+      search.starts_at_most(plans, cents(rival.bookings))
+    }
+  } by {
+    the_search_covers(terms, party, stretches, vacancies, plans, rival)
+  }
+
   plans.map(plan => itemize(terms, party, stretches, vacancies, plan))
 }
 
@@ -181,9 +209,31 @@ pub fn Quote.new(terms: Contract, party: Party, stay: Stay) -> Quote {
     }
   }
 
+  claim if succeeds {
+    starts_with_cheapest(terms, party, stay.stretches(terms.seasons), result.arrangements)
+  }
+
+  claim if succeeds {
+    result.terms == terms and result.party == party and result.stay == stay
+  }
+
+  // A party is only turned away if its dates have no season, or there's no valid way to house it.
+  claim if fails and party.travelers.size > 0 and stay.stretches(terms.seasons) returns nights {
+    every rival: Arrangement { not is_valid(terms, party, nights, rival.bookings) }
+  }
+
   if party.travelers.is_empty() { fail NoQuote.nobody }
-  if count_adults(party.travelers, terms.adult_age) == 0 { fail NoQuote.no_adult }
   stretches = stay.stretches(terms.seasons) catch e { fail NoQuote.no_season(e.night) }
+  if count_adults(party.travelers, terms.adult_age) == 0 {
+    prove every rival: Arrangement { not is_valid(terms, party, stretches, rival.bookings) } by {
+      if is_valid(terms, party, stretches, rival.bookings) {
+        someone_is_an_adult(terms, party, stretches, rival)
+      }
+    }
+
+    fail NoQuote.no_adult
+  }
+
   arrangements = best_arrangements(terms, party, stretches)
   if arrangements.is_empty() {
     if best_arrangements(terms, party.without_wishes(), stretches).is_empty() {
