@@ -1,0 +1,70 @@
+// Puts the program's values into a planner's words.
+import ./contract { ChildDiscount, Contract, Name, Names, Offer, RoomType }
+import ./money
+
+pub data Section { title: Text, clauses: List<Text> }
+
+fn limits(seasons: Names?, rooms: Names?) -> Text {
+  var text = ""
+  if seasons is some(names) { text.add(", {names.join("/")} season only") }
+  if rooms is some(names) { text.add(", {names.join("/")} rooms only") }
+  text
+}
+
+fn room_clause(room: RoomType) -> Text {
+  var text = "{room.name}: {room.available} available, {room.beds.with_noun("bed", "beds")}"
+  if room.min_guests > 1 { text.add(", at least {room.min_guests} guests") }
+  if room.max_adults is some(most) { text.add(", at most {most.with_noun("adult", "adults")}") }
+  text
+}
+
+fn rate_clause(room: RoomType, season: Name) -> Text {
+  rate = room.rates.get(season) else return "{room.name}, {season}: closed"
+  var text = "{room.name}, {season}: {money.format(rate.per_person)} each"
+  if rate.single_supplement > 0 {
+    text.add(", single supplement {money.format(rate.single_supplement)}")
+  }
+
+  text
+}
+
+fn discount_clause(discount: ChildDiscount) -> Text {
+  var text =
+    "{discount.name}: {discount.percent_off}% off, ages {discount.min_age}-{discount.max_age}"
+  if discount.nth_child is some(nth) { text.add(", child no. {nth}") }
+  text.add(", with {discount.paying_adults.with_noun("adult", "adults")}")
+  text + limits(discount.seasons, discount.rooms)
+}
+
+fn offer_clause(offer: Offer) -> Text {
+  var text = "{offer.name}: stay {offer.stay}, pay {offer.pay}"
+  text.add(if offer.repeats { ", repeats" } else { ", once" })
+  if not offer.with_child_discounts { text.add(", no child discounts") }
+  text + limits(offer.seasons, offer.rooms)
+}
+
+// The whole contract. Each clause makes sense by itself, so that two versions can be compared.
+pub fn contract_sections(terms: Contract) -> List<Section> {
+  seasons = Set.of(terms.seasons.map(season => season.name)).keys()
+  [
+    Section {
+      title: "Hotel",
+      clauses: [
+        terms.hotel,
+        "Prices are in {terms.currency}, per night",
+        "Adults are {terms.adult_age} or over",
+      ],
+    },
+    Section {
+      title: "Seasons",
+      clauses: terms.seasons.map(each => "{each.name}: {each.first_night} to {each.last_night}"),
+    },
+    Section { title: "Rooms", clauses: terms.rooms.map(room_clause) },
+    Section {
+      title: "Rates",
+      clauses: terms.rooms.flat_map(room => seasons.map(season => rate_clause(room, season))),
+    },
+    Section { title: "Child discounts", clauses: terms.child_discounts.map(discount_clause) },
+    Section { title: "Free nights", clauses: terms.free_night_offers.map(offer_clause) },
+  ]
+}

@@ -1,0 +1,18 @@
+test "each kind of clause has all of its conditions" {
+  clauses = contract_sections(Contract.sample()).flat_map(section => section.clauses)
+  expect clauses.has(
+    each(
+      "Mid: 2027-08-28 to 2027-09-24",
+      "Family: 1 available, 5 beds, at least 3 guests, at most 3 adults",
+      "Double, High: 92.00 each, single supplement 55.00",
+      "Free child place: 100% off, ages 2-11, child no. 1, with 2 adults, Low season only",
+      "Teen: 20% off, ages 12-15, with 2 adults, Family rooms only",
+      "7 for 6: stay 7, pay 6, repeats",
+      "4 for 3: stay 4, pay 3, once, no child discounts, Low/Mid season only",
+    )
+  )
+}
+
+test "a season with no rate is shown as closed" {
+  expect rate_clause(Contract.sample().rooms[0], "Winter") == "Single, Winter: closed"
+}
