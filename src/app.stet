@@ -1,13 +1,36 @@
 // The state of the interface, and the actions that use files.
-import ./contract { Contract }
+import ./entry { TravelerEntry }
+import ./form { Form }
 import ./storage { Storage }
+
+pub table Page | key: Char | title: Str {
+  form         | '1'       | "Form"
+  contract     | '2'       | "Contract"
+}
 
 // A message that lasts until the next key.
 pub type Notice = done(Text) | failed(Text)
 
-pub data App { storage: Storage, terms: Contract, notice: Notice? = none }
+pub type Dialog = traveler(TravelerEntry)
 
-pub fn App.open(storage: Storage) -> App { App { storage, terms: storage.read_contract() } }
+pub fn Dialog.title(self) -> Text {
+  match self {
+    :traveler(entry) => if entry.position is none { "New traveler" } else { "Traveler" }
+  }
+}
+
+pub data App {
+  storage: Storage,
+  form: Form,
+  page: Page = :form,
+  traveler_row: Size = 0,
+  dialog: Dialog? = none,
+  notice: Notice? = none,
+}
+
+pub fn App.open(storage: Storage) -> App {
+  App { storage, form: Form.blank(storage.read_contract()) }
+}
 
 pub fn App.reload_contract(edit self) {
   if @storage.contract_file is none {
@@ -21,7 +44,7 @@ pub fn App.reload_contract(edit self) {
   }
 
   @notice = :done(
-    if terms == @terms { "The contract is unchanged." } else { "Loaded the changed contract." }
+    if terms == @form.terms { "The contract is unchanged." } else { "Loaded the changed contract." }
   )
-  @terms = terms
+  @form.set_terms(terms)
 }

@@ -74,6 +74,8 @@ pub fn Party.change(edit self, position: Position, traveler: Traveler) {
   @travelers[position] = traveler
 }
 
+pub fn Party.set_age(edit self, position: Position, age: Age) { @travelers[position].age = age }
+
 // Drops the wishes about this traveler. The other wishes follow their people up the list.
 pub fn Party.remove(edit self, position: Position) {
   require position < @travelers.size

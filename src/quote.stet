@@ -243,5 +243,5 @@ pub fn Quote.new(terms: Contract, party: Party, stay: Stay) -> Quote {
     fail NoQuote.wishes_unmet
   }
 
-  Quote { terms, party, stay, arrangements }
+  Quote { terms: copy terms, party: copy party, stay, arrangements }
 }

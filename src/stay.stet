@@ -16,6 +16,12 @@ pub fn Stay.between(arrival: Date, departure: Date) -> Stay? {
   if arrival.day_number() < departure.day_number() { Stay { arrival, departure } } else { none }
 }
 
+// The week that begins on this day, or the calendar's last if that wouldn't fit.
+pub fn Stay.week_from(arrival: Date) -> Stay {
+  departure = arrival.plus_days(7) else Date { year: 9999, month: 12, day: 31 }
+  Stay { arrival: Date.from_day_number(departure.day_number() - 7), departure }
+}
+
 pub fn Stay.nights(self) -> Positive { @departure.day_number() - @arrival.day_number() }
 
 // Moves each end by some days.

@@ -1,7 +1,9 @@
 // The frame around each page, and the keys that work on all of them.
 import extra/term_ui as ui
-import ./app { App }
+import ./app { App, Page }
 import ./screens/contract_page
+import ./screens/dialogs
+import ./screens/form_page
 import ./screens/styles
 
 pub fn show(edit app: App) {
@@ -10,15 +12,45 @@ pub fn show(edit app: App) {
     false
   })
 
-  ui.label("{app.terms.hotel} · {app.terms.currency}", style: styles.heading)
-  contract_page.show(app.terms)
-  match app.notice {
-    some(:done(message)) => ui.text(message, style: styles.good)
-    some(:failed(message)) => ui.text(message, style: styles.bad)
-    none => {}
+  ui.row(gap: 1, () => {
+    page_tabs(edit app)
+    ui.label(
+      "{app.form.terms.hotel} · {app.form.terms.currency}",
+      style: styles.heading,
+      align: :right,
+      width: :fill,
+    )
+  })
+
+  match app.page {
+    :form => form_page.show(edit app)
+    :contract => contract_page.show(app.form.terms)
   }
 
-  if ui.is_pressed(:char('r'), help: "reload contract") { app.reload_contract() }
-  if ui.is_pressed(:char('q'), help: "quit") { ui.quit() }
-  ui.key_help()
+  if app.dialog is none and app.notice is some(notice) {
+    match notice {
+      :done(message) => ui.text(message, style: styles.good)
+      :failed(message) => ui.text(message, style: styles.bad)
+    }
+  }
+
+  if ui.is_pressed(:char('r')) { app.reload_contract() }
+  if ui.is_pressed(:char('q')) { ui.quit() }
+  ui.column(height: :fixed(2), () => if app.dialog is none {
+    ui.key_help()
+    ui.spacer()
+    styles.hints([("r", "reload contract"), ("q", "quit")])
+  })
+
+  dialogs.show(edit app)
+}
+
+fn page_tabs(edit app: App) {
+  for page in Page.all {
+    ui.label(
+      " {page.key} {page.title} ",
+      style: if page == app.page { styles.current_tab } else { styles.plain },
+    )
+    if ui.is_pressed(:char(page.key)) { app.page = page }
+  }
 }

@@ -3,7 +3,12 @@ import system { FakeDisk }
 import ./contract
 import ./storage { Storage }
 
+const down = "\x1b[B"
 const end = "\x1b[F"
+const escape = "\x1b"
+const clear = "\x15"
+
+const add_family = "aAnn\r41\raBob\r39\raCy\r11\r"
 
 fn disk_with_contract() -> FakeDisk {
   var disk = FakeDisk.new()
@@ -35,7 +40,7 @@ fn amend_contract(part: Str, replacement: Str) {
 
 test "the whole contract can be read" {
   var planner = Planner()
-  expect planner.press("").contains("High: 2027-07-10 to 2027-08-27")
+  expect planner.press("2").contains("High: 2027-07-10 to 2027-08-27")
   expect planner.press(end).contains("7 for 6: stay 7, pay 6, repeats")
 }
 
@@ -49,4 +54,36 @@ test "r loads a changed contract, and keeps the earlier one if that's invalid" {
     .contains("Still using the earlier contract. hotel.json: 2027-05-29 is in both")
   screen = planner.press(end)
   expect screen.contains("Hotel Bellevue · EUR") and not screen.contains("Still using")
+}
+
+test "a family is priced as soon as it's entered" {
+  var planner = Planner()
+  expect planner.press("").contains("Press a to add the first traveler.")
+  screen = planner.press(add_family)
+  expect screen.contains("1. Cheapest 624.00")
+    and screen.contains("Triple: Ann, Bob, Cy (11) 624.00")
+  expect screen.contains("2. 84.00 more 708.00")
+}
+
+test "a birthday, an edit and a removal each change the quote" {
+  var planner = Planner()
+  expect planner.press("{add_family}{end}+").contains("1. Cheapest 864.00")
+  expect planner.press("\rril\r{clear}4\r").contains("Triple: Ann, Bob, Cyril (4) 624.00")
+  expect planner.press("xx").contains("Double: Ann 288.00")
+  expect planner.press("xx").contains("Party of 0")
+}
+
+test "a mistake in a traveler is explained, and can be mended or dropped" {
+  var planner = Planner()
+  expect planner.press("aAnn\r\r").contains("Type the age in whole years.")
+  expect planner.press("131\r").contains("An age is from 0 to 130.")
+  expect planner.press("\x7f\r").contains("Children need an adult")
+  expect planner.press("a ann \r30\r").contains("already has that name")
+  expect planner.press(escape).contains("Party of 1") and planner.app.dialog is none
+}
+
+test "names are optional, and there's no room for a ninth traveler" {
+  var planner = Planner()
+  expect planner.press("a\r30\r".repeat(8)).contains("Guest 8 30 adult")
+  expect planner.press("a").contains("A party has at most eight travelers.")
 }
