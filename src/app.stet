@@ -1,5 +1,5 @@
 // The state of the interface, and the actions that use files.
-import ./entry { TravelerEntry }
+import ./entry { StayEntry, TravelerEntry }
 import ./form { Form }
 import ./storage { Storage }
 
@@ -11,11 +11,12 @@ pub table Page | key: Char | title: Str {
 // A message that lasts until the next key.
 pub type Notice = done(Text) | failed(Text)
 
-pub type Dialog = traveler(TravelerEntry)
+pub type Dialog = traveler(TravelerEntry) | stay(StayEntry)
 
 pub fn Dialog.title(self) -> Text {
   match self {
     :traveler(entry) => if entry.position is none { "New traveler" } else { "Traveler" }
+    :stay(_) => "Travel dates"
   }
 }
 

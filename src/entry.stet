@@ -1,7 +1,9 @@
 // Reads what a planner types into the dialogs.
+import time { Date }
 import unicode
 import ./contract { Age, Name }
 import ./party { Party, Position, Traveler }
+import ./stay { Stay }
 
 pub data EntryError { message: Text }
 
@@ -24,4 +26,24 @@ pub fn TravelerEntry.apply(self, edit party: Party) {
   } catch refusal {
     fail EntryError { message: refusal.message }
   }
+}
+
+// `length` is a number of nights, or the date of departure.
+pub data StayEntry { arrival: Text, length: Text }
+
+pub fn StayEntry.new(stay: Stay) -> StayEntry {
+  StayEntry { arrival: "{stay.arrival}", length: "{stay.nights()}" }
+}
+
+pub fn StayEntry.read(self) -> Stay {
+  arrival = Date.parse(unicode.trim(@arrival))
+    else fail EntryError { message: "The arrival isn't a date. Type it like 2027-07-24." }
+  length = unicode.trim(@length)
+  departure = (if length.to_int() is some(nights) {
+    arrival.plus_days(nights)
+  } else {
+    Date.parse(length)
+  }) else fail EntryError { message: "Type the nights, or a departure like 2027-07-31." }
+
+  Stay.between(arrival, departure) else fail EntryError { message: "A stay is at least one night." }
 }

@@ -32,6 +32,8 @@ pub fn Form.blank(terms: Contract) -> Form {
 
 pub fn Form.set_terms(edit self, terms: Contract) { self = Form(terms, @party, @stay) }
 
+pub fn Form.set_stay(edit self, stay: Stay) { self = Form(@terms, @party, stay) }
+
 pub fn Form.change_party<E>(edit self, change: fn(edit Party) fails E) {
   var party = copy @party
   change(edit party)

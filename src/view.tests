@@ -87,3 +87,21 @@ test "names are optional, and there's no room for a ninth traveler" {
   expect planner.press("a\r30\r".repeat(8)).contains("Guest 8 30 adult")
   expect planner.press("a").contains("A party has at most eight travelers.")
 }
+
+fn set_dates(arrival: Str, length: Str) -> Text { "d{clear}{arrival}\r{clear}{length}\r" }
+
+test "dates are typed, or moved a day at a time" {
+  var planner = Planner()
+  screen = planner.press(add_family + set_dates("2027-07-09", "2027-07-10"))
+  expect screen.contains("Arrive Fri 2027-07-09") and screen.contains("Cheapest 178.75")
+  expect planner.press("]").contains("Cheapest 247.50")
+  expect planner.press("[>").contains("Cheapest 426.25")
+  expect planner.press("<<<").contains("Leave Sat 2027-07-10")
+}
+
+test "dates that can't be quoted are explained" {
+  var planner = Planner()
+  expect planner.press(add_family + set_dates("2027-10-30", "0")).contains("at least one night")
+  screen = planner.press("5\r")
+  expect screen.contains("no season for the night of") and screen.contains("2027-11-01")
+}

@@ -1,7 +1,7 @@
 // The dialogs in which a planner fills in the form.
 import extra/term_ui as ui
 import /src/app { App, Notice }
-import /src/entry { TravelerEntry }
+import /src/entry { StayEntry, TravelerEntry }
 import /src/form { Form }
 import ./styles
 
@@ -11,6 +11,7 @@ pub fn show(edit app: App) {
   ui.dialog("dialog", dialog.title(), width: :fixed(56), () => {
     is_done = match edit dialog {
       :traveler(entry) => traveler_fields(edit entry, edit app.form)
+      :stay(entry) => stay_fields(edit entry, edit app.form)
     } catch e {
       app.notice = :failed(e.message)
       false
@@ -41,4 +42,12 @@ fn traveler_fields(edit entry: TravelerEntry, edit form: Form) -> Bool {
   if not field("Age", edit entry.age, "years, on the day of arrival") { return false }
   form.change_party((edit party) => entry.apply(edit party))
   true
+}
+
+fn stay_fields(edit entry: StayEntry, edit form: Form) -> Bool {
+  if field("Arrival", edit entry.arrival, "YYYY-MM-DD") { ui.focus("Nights") }
+  is_entered = field("Nights", edit entry.length, "")
+  ui.label("In place of the nights, you can type the departure.", style: styles.muted)
+  if is_entered { form.set_stay(entry.read()) }
+  is_entered
 }

@@ -2,7 +2,7 @@
 import extra/term_ui as ui
 import /src/app { App }
 import /src/contract { Age }
-import /src/entry { TravelerEntry }
+import /src/entry { StayEntry, TravelerEntry }
 import /src/money
 import /src/party { Position, Refusal, Traveler, max_travelers }
 import /src/quote { Quote }
@@ -19,9 +19,32 @@ pub fn show(edit app: App) {
   }
 
   ui.row(() => {
-    ui.column(width: :fixed(30), () => { party_panel(edit app) })
+    ui.column(width: :fixed(30), () => {
+      stay_panel(edit app)
+      party_panel(edit app)
+    })
+
     arrangements_panel(edit app)
   })
+}
+
+// Each key, and the days by which it moves the arrival and the departure.
+const date_keys: [(Char, Int, Int)] = [('[', -1, -1), (']', 1, 1), ('<', 0, -1), ('>', 0, 1)]
+
+fn stay_panel(edit app: App) {
+  stay = app.form.stay
+  ui.panel(stay.nights().with_noun("night", "nights"), padding: (1, 0), () => {
+    ui.label("Arrive  {wording.day(stay.arrival)}")
+    ui.label("Leave   {wording.day(stay.departure)}")
+    styles.hints([("[ ]", "move"), ("< >", "nights")])
+  })
+
+  if ui.is_pressed(:char('d'), help: "dates") { app.dialog = :stay(StayEntry(stay)) }
+  for (key, arrival_by, departure_by) in date_keys {
+    if ui.is_pressed(:char(key)) and stay.moved(arrival_by, departure_by) is some(moved) {
+      app.form.set_stay(moved)
+    }
+  }
 }
 
 fn party_panel(edit app: App) {
