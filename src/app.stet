@@ -1,6 +1,7 @@
 // The state of the interface, and the actions that use files.
 import ./entry { StayEntry, TravelerEntry }
 import ./form { Form }
+import ./party { Position }
 import ./storage { Storage }
 
 pub table Page | key: Char | title: Str {
@@ -11,12 +12,13 @@ pub table Page | key: Char | title: Str {
 // A message that lasts until the next key.
 pub type Notice = done(Text) | failed(Text)
 
-pub type Dialog = traveler(TravelerEntry) | stay(StayEntry)
+pub type Dialog = traveler(TravelerEntry) | stay(StayEntry) | wishes(Position)
 
 pub fn Dialog.title(self) -> Text {
   match self {
     :traveler(entry) => if entry.position is none { "New traveler" } else { "Traveler" }
     :stay(_) => "Travel dates"
+    :wishes(_) => "Who shares a room"
   }
 }
 
@@ -25,6 +27,7 @@ pub data App {
   form: Form,
   page: Page = :form,
   traveler_row: Size = 0,
+  wish_row: Size = 0,
   dialog: Dialog? = none,
   notice: Notice? = none,
 }

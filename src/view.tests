@@ -105,3 +105,12 @@ test "dates that can't be quoted are explained" {
   screen = planner.press("5\r")
   expect screen.contains("no season for the night of") and screen.contains("2027-11-01")
 }
+
+test "people can be kept apart or together, and released again" {
+  var planner = Planner()
+  expect planner.press("{add_family}wa{down}t").contains("Bob must stay apart")
+  screen = planner.press("\r")
+  expect screen.contains(each("Ann apart from Bob", "Ann with Cy", "Double: Ann, Cy (11) 532.80"))
+  expect planner.press("{down}w{down}t\r").contains("not with these wishes")
+  expect planner.press("we\r").contains("1. Cheapest 624.00")
+}

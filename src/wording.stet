@@ -4,7 +4,7 @@ import zone
 import ./billing { Bill }
 import ./contract { ChildDiscount, Contract, Name, Names, Offer, RoomType }
 import ./money
-import ./party { Traveler }
+import ./party { Party, Traveler, Wish }
 import ./quote { NoQuote, Quote }
 
 pub fn day(date: Date) -> Text { zone.format("%a %F", date.start_of_day()) }
@@ -16,6 +16,15 @@ pub fn guest(traveler: Traveler, terms: Contract) -> Text {
 
 pub fn room(bill: Bill, terms: Contract) -> Text {
   "{bill.room}: {bill.guests.map(traveler => guest(traveler, terms)).join(", ")}"
+}
+
+pub fn wish(party: Party, wanted: Wish) -> Text {
+  relation = match wanted.sharing {
+    :together => "with"
+    :apart => "apart from"
+  }
+
+  "{party.travelers[wanted.first].name} {relation} {party.travelers[wanted.second].name}"
 }
 
 // An arrangement's place in the quote, and how it compares with the first.

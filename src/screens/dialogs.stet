@@ -3,6 +3,8 @@ import extra/term_ui as ui
 import /src/app { App, Notice }
 import /src/entry { StayEntry, TravelerEntry }
 import /src/form { Form }
+import /src/party { Position, Sharing }
+import /src/wording
 import ./styles
 
 pub fn show(edit app: App) {
@@ -12,6 +14,7 @@ pub fn show(edit app: App) {
     is_done = match edit dialog {
       :traveler(entry) => traveler_fields(edit entry, edit app.form)
       :stay(entry) => stay_fields(edit entry, edit app.form)
+      :wishes(position) => wish_list(position, edit app.wish_row, edit app.form)
     } catch e {
       app.notice = :failed(e.message)
       false
@@ -50,4 +53,36 @@ fn stay_fields(edit entry: StayEntry, edit form: Form) -> Bool {
   ui.label("In place of the nights, you can type the departure.", style: styles.muted)
   if is_entered { form.set_stay(entry.read()) }
   is_entered
+}
+
+const wish_keys: [(Char, Str, Sharing?)] = [
+  ('t', "together", :together),
+  ('a', "apart", :apart),
+  ('e', "either", none),
+]
+
+fn wish_list(position: Position, edit selected: Size, edit form: Form) -> Bool {
+  others = List.filled_by(form.party.travelers.size, at => at).filter(at => at != position)
+  ui.label("{form.party.travelers[position].name} and…", style: styles.heading)
+  selected = ui.list(
+    "others",
+    others.size,
+    selected,
+    height: :fixed(others.size),
+    row => ui.row(gap: 1, () => {
+      ui.label(wording.guest(form.party.travelers[others[row]], form.terms), width: :fill)
+      match form.party.wish_between(position, others[row]) {
+        some(:together) => ui.label("must share", style: styles.good)
+        some(:apart) => ui.label("must stay apart", style: styles.bad)
+        none => ui.label("either way")
+      }
+    }),
+  )
+  for (key, help, sharing) in wish_keys {
+    if ui.is_pressed(:char(key), help: help) {
+      form.change_party((edit party) => party.set_wish(position, others[selected], sharing))
+    }
+  }
+
+  ui.is_pressed(:enter)
 }

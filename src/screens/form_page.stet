@@ -4,7 +4,7 @@ import /src/app { App }
 import /src/contract { Age }
 import /src/entry { StayEntry, TravelerEntry }
 import /src/money
-import /src/party { Position, Refusal, Traveler, max_travelers }
+import /src/party { Party, Position, Refusal, Traveler, max_travelers }
 import /src/quote { Quote }
 import /src/wording
 import ./styles
@@ -22,6 +22,7 @@ pub fn show(edit app: App) {
     ui.column(width: :fixed(30), () => {
       stay_panel(edit app)
       party_panel(edit app)
+      wishes_panel(app.form.party)
     })
 
     arrangements_panel(edit app)
@@ -50,14 +51,20 @@ fn stay_panel(edit app: App) {
 fn party_panel(edit app: App) {
   count = app.form.party.travelers.size
   ui.panel("Party of {count}", padding: (1, 0), () => {
-    app.traveler_row = ui.list("party", count, app.traveler_row, row => {
-      traveler = app.form.party.travelers[row]
-      ui.row(gap: 1, () => {
-        ui.label(traveler.name, width: :fill)
-        ui.label("{traveler.age}")
-        ui.label(if traveler.age >= app.form.terms.adult_age { "adult" } else { "child" })
-      })
-    })
+    app.traveler_row = ui.list(
+      "party",
+      count,
+      app.traveler_row,
+      height: :fixed(max(count, 1)),
+      row => {
+        traveler = app.form.party.travelers[row]
+        ui.row(gap: 1, () => {
+          ui.label(traveler.name, width: :fill)
+          ui.label("{traveler.age}")
+          ui.label(if traveler.age >= app.form.terms.adult_age { "adult" } else { "child" })
+        })
+      },
+    )
 
     if count > 0 { traveler_keys(edit app, app.traveler_row) }
   })
@@ -75,9 +82,21 @@ fn traveler_keys(edit app: App, position: Position) {
     }
   }
 
+  if app.form.party.travelers.size > 1 and ui.is_pressed(:char('w'), help: "who shares") {
+    app.wish_row = 0
+    app.dialog = :wishes(position)
+  }
+
   if ui.is_pressed(:char('x'), help: "remove") {
     app.form.change_party((edit party) => party.remove(position))
   }
+}
+
+fn wishes_panel(party: Party) {
+  ui.panel(party.wishes.size.with_noun("wish", "wishes"), height: :fill, padding: (1, 0), () => {
+    for wish in party.wishes { ui.label(wording.wish(party, wish)) }
+    if party.wishes.is_empty() { ui.label("Anyone may share.", style: styles.muted) }
+  })
 }
 
 fn arrangements_panel(edit app: App) {
