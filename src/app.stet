@@ -6,7 +6,8 @@ import ./storage { Storage }
 
 pub table Page | key: Char | title: Str {
   form         | '1'       | "Form"
-  contract     | '2'       | "Contract"
+  nights       | '2'       | "Nights"
+  contract     | '3'       | "Contract"
 }
 
 // A message that lasts until the next key.

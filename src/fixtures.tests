@@ -2,6 +2,7 @@
 import time { Date }
 import ./contract { Age }
 import ./party { Party, Traveler }
+import ./report { Report }
 import ./stay { Stay }
 
 const names = ["Ann", "Bob", "Cy", "Di", "Ed", "Flo", "Gus", "Hal"]
@@ -21,4 +22,8 @@ pub fn date(text: Str) -> Date { Date.parse(text) else panic("that isn't a date"
 
 pub fn stay_from(arrival: Str, nights: Int) -> Stay {
   Stay { arrival: date(arrival), departure: date(arrival).plus_days(nights) else panic("too long") }
+}
+
+pub fn report_lines(report: Report) -> List<Text> {
+  List.filled_by(report.line_count(), at => report.line(at).text)
 }

@@ -4,6 +4,7 @@ import ./app { App, Page }
 import ./screens/contract_page
 import ./screens/dialogs
 import ./screens/form_page
+import ./screens/nights_page
 import ./screens/styles
 
 pub fn show(edit app: App) {
@@ -24,6 +25,7 @@ pub fn show(edit app: App) {
 
   match app.page {
     :form => form_page.show(edit app)
+    :nights => nights_page.show(edit app.form)
     :contract => contract_page.show(app.form.terms)
   }
 
@@ -34,6 +36,7 @@ pub fn show(edit app: App) {
     }
   }
 
+  if app.page is not :form and ui.is_pressed(:escape, help: "back") { app.page = :form }
   if ui.is_pressed(:char('r')) { app.reload_contract() }
   if ui.is_pressed(:char('q')) { ui.quit() }
   ui.column(height: :fixed(2), () => if app.dialog is none {

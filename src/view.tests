@@ -4,6 +4,7 @@ import ./contract
 import ./storage { Storage }
 
 const down = "\x1b[B"
+const right = "\x1b[C"
 const end = "\x1b[F"
 const escape = "\x1b"
 const clear = "\x15"
@@ -40,7 +41,7 @@ fn amend_contract(part: Str, replacement: Str) {
 
 test "the whole contract can be read" {
   var planner = Planner()
-  expect planner.press("2").contains("High: 2027-07-10 to 2027-08-27")
+  expect planner.press("3").contains("High: 2027-07-10 to 2027-08-27")
   expect planner.press(end).contains("7 for 6: stay 7, pay 6, repeats")
 }
 
@@ -58,7 +59,7 @@ test "r loads a changed contract, and keeps the earlier one if that's invalid" {
 
 test "a family is priced as soon as it's entered" {
   var planner = Planner()
-  expect planner.press("").contains("Press a to add the first traveler.")
+  expect planner.press("").contains("Nobody is in the party yet.")
   screen = planner.press(add_family)
   expect screen.contains("1. Cheapest 624.00")
     and screen.contains("Triple: Ann, Bob, Cy (11) 624.00")
@@ -113,4 +114,21 @@ test "people can be kept apart or together, and released again" {
   expect screen.contains(each("Ann apart from Bob", "Ann with Cy", "Double: Ann, Cy (11) 532.80"))
   expect planner.press("{down}w{down}t\r").contains("not with these wishes")
   expect planner.press("we\r").contains("1. Cheapest 624.00")
+}
+
+test "each arrangement has its nights, and a change goes back to the cheapest" {
+  var planner = Planner()
+  screen = planner.press("{add_family}\t{down}\r")
+  expect screen.contains("2. 84.00 more: 708.00")
+  expect screen.contains("Thu 2027-04-01 Low 118.00 59.00 59.00 0.00")
+  expect planner.press(" ").contains("3. 196.80 more")
+  expect planner.press(escape).contains("Best arrangements")
+  expect planner.press("]2").contains("1. Cheapest: 624.00")
+}
+
+test "a table that's too wide scrolls sideways" {
+  var planner = Planner()
+  _ = planner.press("a{"A".repeat(30)}\r40\ra{"B".repeat(30)}\r40\r")
+  expect not planner.press("2").contains("48.00 48.00")
+  expect planner.press(right.repeat(3)).contains("48.00 48.00")
 }

@@ -36,7 +36,7 @@ pub fn rank(quoted: Quote, at: Size) -> Text {
 
 pub fn refusal(reason: NoQuote, terms: Contract) -> Text {
   match reason {
-    :nobody => "Press a to add the first traveler."
+    :nobody => "Nobody is in the party yet. Press a on the form to add a traveler."
     :no_adult => "Children need an adult in their room, and nobody is {terms.adult_age} or over."
     :no_season(night) => "The contract has no season for the night of {day(night)}."
     :wishes_unmet => "The party would fit, but not with these wishes about who shares."

@@ -110,6 +110,7 @@ fn arrangements_panel(edit app: App) {
         app.form.chosen,
         rank => arrangement(quoted, rank),
       )
+      if ui.is_pressed(:enter, help: "nightly breakdown") { app.page = :nights }
     }
   })
 }

@@ -1,0 +1,43 @@
+// Lines of text for a page that scrolls.
+import time { Date }
+import ./wording
+
+pub type Tone = plain | heading | muted | good | bad
+
+pub data Line { text: Text, tone: Tone = :plain, is_table_row: Bool = false }
+
+// A line that's the same for many nights is stored once, and gets its date when it's shown.
+type Block { line: Line, count: Size = 1, first_night: Date? = none }
+
+pub type Report { blocks: List<Block> = [] }
+
+pub fn Report.new() -> Report { Report {} }
+
+pub fn Report.add(edit self, text: Str, tone: Tone = :plain) {
+  @blocks.push(Block { line: Line { text, tone } })
+}
+
+pub fn Report.add_row(edit self, text: Str, tone: Tone = :plain) {
+  @blocks.push(Block { line: Line { text, tone, is_table_row: true } })
+}
+
+pub fn Report.add_nights(edit self, first_night: Date, count: Size, text: Str, tone: Tone) {
+  @blocks.push(Block { line: Line { text, tone, is_table_row: true }, count, first_night })
+}
+
+pub fn Report.line_count(self) -> Size { @blocks.sum(block => block.count) }
+
+pub fn Report.line(self, at: Size) -> Line {
+  var left = at
+  for block in @blocks {
+    if left < block.count {
+      first_night = block.first_night else return block.line
+      night = Date.from_day_number(first_night.day_number() + left)
+      return Line { ..block.line, text: "{wording.day(night)}  {block.line.text}" }
+    }
+
+    left -= block.count
+  }
+
+  panic("that's past the report's last line")
+}
