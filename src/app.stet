@@ -1,4 +1,5 @@
 // The state of the interface, and the actions that use files.
+import ./archive { Archive }
 import ./entry { StayEntry, TravelerEntry }
 import ./form { Form }
 import ./party { Position }
@@ -26,6 +27,8 @@ pub fn Dialog.title(self) -> Text {
 pub data App {
   storage: Storage,
   form: Form,
+  // Shared, since the App is copied at every key.
+  archive: Frozen<Archive>,
   page: Page = :form,
   traveler_row: Size = 0,
   wish_row: Size = 0,
@@ -34,7 +37,11 @@ pub data App {
 }
 
 pub fn App.open(storage: Storage) -> App {
-  App { storage, form: Form.blank(storage.read_contract()) }
+  App {
+    storage,
+    form: Form.blank(storage.read_contract()),
+    archive: Frozen.of(storage.read_archive()),
+  }
 }
 
 pub fn App.reload_contract(edit self) {
@@ -52,4 +59,19 @@ pub fn App.reload_contract(edit self) {
     if terms == @form.terms { "The contract is unchanged." } else { "Loaded the changed contract." }
   )
   @form.set_terms(terms)
+}
+
+pub fn App.save_quote(edit self, now: Moment) {
+  :quoted(quoted) = @form.outcome else {
+    @notice = :failed("There's no quote to save.")
+    return
+  }
+
+  changed = @storage.change_archive((edit saved) => saved.add(quoted, now)) catch e {
+    @notice = :failed("Couldn't save the quote. {e.message}")
+    return
+  }
+
+  @notice = :done("Saved as quote {changed.quotes[changed.quotes.size - 1].number}.")
+  @archive = Frozen.of(changed)
 }

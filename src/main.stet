@@ -1,4 +1,4 @@
-// holiday-quote [CONTRACT]
+// holiday-quote [CONTRACT] [--quotes FILE]
 //
 // A form that finds the cheapest ways for a party to share a hotel's rooms.
 import cli
@@ -12,9 +12,12 @@ import ./storage { Storage }
 import ./view
 
 // Quotes family holidays under the hotel contract in a JSON file, or else under a sample.
-data Options { contract: cli.File? }
+data Options {
+  contract: cli.File?,
+  quotes: cli.File?,  // keep saved quotes here, in place of quotes.json
+}
 
-Options is cli.Cli { contract as "CONTRACT" }
+Options is cli.Cli { contract as "CONTRACT", quotes as "--quotes FILE" }
 
 // How long the program has to finish after a signal such as SIGTERM.
 const time_to_stop = 5s
@@ -34,7 +37,12 @@ fn run_on_screen(edit app: App) -> ui.Ending {
 
 fn main() -> u8 {
   options = cli.read<Options>("holiday-quote") catch e { return cli.report(e) }
-  var app = App.open(Storage { contract_file: options.contract?.path() }) catch e {
+  files = Storage {
+    contract_file: options.contract?.path(),
+    quotes_file: options.quotes?.path() else "quotes.json",
+  }
+
+  var app = App.open(files) catch e {
     return io.report(2, "holiday-quote: {system.unquoted_line(e.message)}")
   }
 

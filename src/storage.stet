@@ -1,9 +1,11 @@
 // The program's files.
 import io
+import json
+import ./archive { Archive }
 import ./contract { Contract }
 
 // With no contract file, the sample that's built in is used.
-pub data Storage { contract_file: Path? }
+pub data Storage { contract_file: Path?, quotes_file: Path }
 
 pub data StorageError { message: Text }
 
@@ -13,4 +15,36 @@ pub fn Storage.read_contract(self) -> Contract {
   Contract.parse(source) catch e {
     fail StorageError { message: "{path.display()}: {e.reason}" }
   }
+}
+
+// The screen stands still while another run has the file, so this doesn't wait long.
+const wait_for_turn = 5s
+
+fn Storage.decode_archive(self, contents: [u8]) -> Archive {
+  json.decode_saved<Archive>(contents) catch e {
+    fail StorageError { message: "{@quotes_file.display()} doesn't hold saved quotes: {e}" }
+  }
+}
+
+pub fn Storage.read_archive(self) -> Archive {
+  contents = io.read(@quotes_file) catch e {
+    if e.reason is :missing { return Archive.new() }
+    fail StorageError { message: "{e.unquoted()}" }
+  }
+
+  @decode_archive(contents)
+}
+
+// Changes what the file holds now, which may include other runs' quotes, and returns the result.
+pub fn Storage.change_archive(self, change: readonly fn(edit Archive)) -> Archive {
+  var archive = Archive.new()
+  io.update(@quotes_file, wait: wait_for_turn, contents => {
+    archive = if contents is some(bytes) { @decode_archive(bytes) } else { Archive.new() }
+    change(edit archive)
+    json.encode(archive).into_bytes()
+  }) catch io.Error(e) {
+    fail StorageError { message: "{e.unquoted()}" }
+  }
+
+  archive
 }

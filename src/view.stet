@@ -37,12 +37,13 @@ pub fn show(edit app: App) {
   }
 
   if app.page is not :form and ui.is_pressed(:escape, help: "back") { app.page = :form }
+  if ui.is_pressed(:char('s')) { app.save_quote(Clock.now()) }
   if ui.is_pressed(:char('r')) { app.reload_contract() }
   if ui.is_pressed(:char('q')) { ui.quit() }
   ui.column(height: :fixed(2), () => if app.dialog is none {
     ui.key_help()
     ui.spacer()
-    styles.hints([("r", "reload contract"), ("q", "quit")])
+    styles.hints([("s", "save quote"), ("r", "reload contract"), ("q", "quit")])
   })
 
   dialogs.show(edit app)

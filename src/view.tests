@@ -1,6 +1,7 @@
 // These tests press keys and read the screen, with no terminal and a fake disk.
 import system { FakeDisk }
 import ./contract
+import ./form { Outcome }
 import ./storage { Storage }
 
 const down = "\x1b[B"
@@ -23,7 +24,7 @@ type Planner { app: App, session: ui.Session }
 
 fn Planner.new() -> Planner {
   Planner {
-    app: App.open(Storage { contract_file: "hotel.json" }),
+    app: App.open(Storage { contract_file: "hotel.json", quotes_file: "quotes.json" }),
     session: ui.Session.new((80, 24)),
   }
 }
@@ -131,4 +132,31 @@ test "a table that's too wide scrolls sideways" {
   _ = planner.press("a{"A".repeat(30)}\r40\ra{"B".repeat(30)}\r40\r")
   expect not planner.press("2").contains("48.00 48.00")
   expect planner.press(right.repeat(3)).contains("48.00 48.00")
+}
+
+test "a saved quote is the same in the next run, whatever has happened to the contract" {
+  var planner = Planner()
+  expect planner.press("s").contains("There's no quote to save.")
+  expect planner.press("{add_family}wt\rs").contains("Saved as quote 1.")
+  amend_contract("52", "55")
+  expect Planner().app.archive.quotes.map(saved => Outcome.quoted(saved.quote))
+    == [planner.app.form.outcome]
+}
+
+test "a save that fails says so, and can be tried again" {
+  var planner = Planner()
+  Fs.free_bytes = 0
+  expect planner.press("{add_family}s").contains("Couldn't save the quote.")
+  expect planner.app.archive.quotes.is_empty()
+  Fs.free_bytes = 1 << 20
+  expect planner.press("s").contains("Saved as quote 1.")
+}
+
+test "a file that isn't saved quotes is never replaced" {
+  var planner = Planner()
+  contents = each("", "\{}", "shopping list")
+  Fs.files["quotes.json"] = copy contents.bytes
+  expect planner.press("{add_family}s").contains("doesn't hold saved quotes")
+  expect Fs.files["quotes.json"] == contents
+  expect Planner() fails storage.StorageError { .. }
 }

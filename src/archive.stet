@@ -1,0 +1,29 @@
+// The saved quotes. Each has its own prices and its own copy of the contract.
+import json { Json }
+import ./contract { Positive }
+import ./quote { Quote }
+
+pub data SavedQuote { number: Positive, saved_at: Moment, quote: Quote }
+
+pub type Archive { pub readonly quotes: List<SavedQuote>, next_number: Positive }
+  // A number is never used again, so deleting by one can't hit a quote that another run has saved.
+  claim every saved in @quotes { saved.number < @next_number }
+  claim every at in 1..@quotes.size { @quotes[at - 1].number < @quotes[at].number }
+
+pub Archive is Json { is_saved = true }
+
+pub fn Archive.new() -> Archive { Archive { quotes: [], next_number: 1 } }
+
+pub fn Archive.add(edit self, quote: Quote, now: Moment) {
+  claim @quotes.size == old @quotes.size + 1 and identical(@quotes[old @quotes.size].quote, quote)
+  claim every at, saved in old @quotes { identical(@quotes[at], saved) }
+
+  @quotes.push(SavedQuote { number: @next_number, saved_at: now, quote })
+  @next_number += 1
+}
+
+pub fn Archive.delete(edit self, number: Positive) {
+  claim identical(@quotes, (old @quotes).filter(saved => saved.number != number))
+
+  @quotes.retain(saved => saved.number != number)
+}
