@@ -2,6 +2,7 @@
 // itself. It's written from the rules in README.md, and shares only types with the program.
 import random
 import time { Date }
+import ./comparison
 import ./contract { ChildDiscount, Contract, Name, Names, Offer, Rate, RoomType, Season }
 import ./fixtures { date, party_aged }
 import ./money { Money }
@@ -147,6 +148,7 @@ fn check_against_model(case: Case) -> Bool {
     }
 
     expect sleepers.sorted() == people
+    expect comparison.reprice(quoted, arrangement, case.terms) == arrangement.total()
   }
 
   true

@@ -1,0 +1,96 @@
+// Sets a saved quote beside what the same party and dates cost under today's contract.
+import diff
+import ./billing
+import ./breakdown
+import ./contract { Contract }
+import ./money { Money }
+import ./quote { Arrangement, Quote }
+import ./report { Report, Tone }
+import ./wording
+
+// What the same people would pay for the same rooms, or none if the contract no longer allows that.
+// Rooms are matched by name, since their order may have changed.
+pub fn reprice(saved: Quote, arrangement: Arrangement, terms: Contract) -> Money? {
+  stretches = saved.stay.stretches(terms.seasons) catch _ { return none }
+  var total: Money = 0
+  for booking in arrangement.bookings {
+    room = try terms.rooms.first_where(each => each.name == booking.bill.room)
+    is_allowed = billing.is_open(room, stretches)
+      and quote.may_occupy(saved.party, booking.group, room, terms.adult_age)
+      and arrangement.bookings.count(other => other.bill.room == room.name) <= room.available
+    if not is_allowed { return none }
+    total += billing.bill_for(terms, room, stretches, saved.party.members(booking.group)).total()
+  }
+
+  total
+}
+
+// Prices in different currencies aren't subtracted.
+fn change(before: Money, after: Money, is_same_currency: Bool) -> (Text, Tone) {
+  if not is_same_currency { return ("in another currency", :plain) }
+  if after > before { return ("up {money.format(after - before)}", :bad) }
+  if after < before { return ("down {money.format(before - after)}", :good) }
+  ("unchanged", :plain)
+}
+
+fn add_rooms(edit report: Report, arrangement: Arrangement, terms: Contract) {
+  for booking in arrangement.bookings {
+    report.add("   {wording.room(booking.bill, terms)}", :muted)
+  }
+}
+
+fn add_cheapest(edit report: Report, saved: Quote, terms: Contract) {
+  report.add("Cheapest arrangement", :heading)
+  report.add("Saved: {money.format(saved.lowest_price())} {saved.terms.currency}")
+  add_rooms(edit report, saved.arrangements[0], saved.terms)
+  today = Quote(terms, saved.party, saved.stay) catch reason {
+    return report.add("Now: no quote. {wording.refusal(reason, terms)}", :bad)
+  }
+
+  (text, tone) =
+    change(saved.lowest_price(), today.lowest_price(), saved.terms.currency == terms.currency)
+  report.add("Now:   {money.format(today.lowest_price())} {terms.currency}, {text}", tone)
+  add_rooms(edit report, today.arrangements[0], terms)
+}
+
+fn clauses(terms: Contract) -> List<Text> {
+  wording.contract_sections(terms).flat_map(section => section.clauses)
+}
+
+fn add_contract_changes(edit report: Report, before: Contract, after: Contract) {
+  report.add("Changes to the contract", :heading)
+  (was, now) = (clauses(before).join("\n") + "\n", clauses(after).join("\n") + "\n")
+  if was == now { report.add("None") }
+  for row in diff.lines(was, now, 0) {
+    if row.kind is :removed { report.add("- {row.text.utf8_lossy().trim_end()}", :muted) }
+    if row.kind is :added { report.add("+ {row.text.utf8_lossy().trim_end()}") }
+  }
+}
+
+fn add_repriced(edit report: Report, saved: Quote, terms: Contract) {
+  report.add("The saved arrangements, with the same people in the same rooms", :heading)
+  for at, arrangement in saved.arrangements {
+    was = "{at + 1}. Saved {money.format(arrangement.total())}"
+    if reprice(saved, arrangement, terms) is some(price) {
+      (text, tone) = change(arrangement.total(), price, saved.terms.currency == terms.currency)
+      report.add("{was}, now {money.format(price)}, {text}", tone)
+    } else {
+      report.add("{was}, no longer possible", :bad)
+    }
+
+    add_rooms(edit report, arrangement, saved.terms)
+  }
+}
+
+pub fn compare(saved: Quote, terms: Contract) -> Report {
+  var report = Report.new()
+  add_cheapest(edit report, saved, terms)
+  report.add("")
+  add_contract_changes(edit report, saved.terms, terms)
+  report.add("")
+  add_repriced(edit report, saved, terms)
+  report.add("")
+  report.add("The cheapest arrangement's nights, as saved", :heading)
+  breakdown.add_breakdown(edit report, saved.arrangements[0], saved.terms)
+  report
+}
