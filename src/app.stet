@@ -1,28 +1,36 @@
 // The state of the interface, and the actions that use files.
 import ./archive { Archive }
+import ./comparison
+import ./contract { Contract, Positive }
 import ./entry { StayEntry, TravelerEntry }
 import ./form { Form }
 import ./party { Position }
+import ./quote { Quote }
+import ./report { Report }
 import ./storage { Storage }
 
 pub table Page | key: Char | title: Str {
   form         | '1'       | "Form"
   nights       | '2'       | "Nights"
-  contract     | '3'       | "Contract"
+  saved        | '3'       | "Saved"
+  contract     | '4'       | "Contract"
 }
 
 // A message that lasts until the next key.
 pub type Notice = done(Text) | failed(Text)
 
-pub type Dialog = traveler(TravelerEntry) | stay(StayEntry) | wishes(Position)
+pub type Dialog = traveler(TravelerEntry) | stay(StayEntry) | wishes(Position) | delete(Positive)
 
 pub fn Dialog.title(self) -> Text {
   match self {
     :traveler(entry) => if entry.position is none { "New traveler" } else { "Traveler" }
     :stay(_) => "Travel dates"
     :wishes(_) => "Who shares a room"
+    :delete(number) => "Delete quote {number} for good?"
   }
 }
+
+pub data Comparison { saved: Quote, terms: Contract, report: Report }
 
 pub data App {
   storage: Storage,
@@ -32,6 +40,8 @@ pub data App {
   page: Page = :form,
   traveler_row: Size = 0,
   wish_row: Size = 0,
+  saved_row: Size = 0,
+  last_comparison: Comparison? = none,
   dialog: Dialog? = none,
   notice: Notice? = none,
 }
@@ -73,5 +83,33 @@ pub fn App.save_quote(edit self, now: Moment) {
   }
 
   @notice = :done("Saved as quote {changed.quotes[changed.quotes.size - 1].number}.")
+  @saved_row = 0
   @archive = Frozen.of(changed)
+}
+
+pub fn App.delete_quote(edit self, number: Positive) {
+  changed = @storage.change_archive((edit saved) => saved.delete(number)) catch e {
+    @notice = :failed("Couldn't delete the quote. {e.message}")
+    return
+  }
+
+  @notice = :done("Deleted quote {number}.")
+  @archive = Frozen.of(changed)
+}
+
+pub fn App.fill_form_from(edit self, saved: Quote) {
+  @form = Form(@form.terms, saved.party, saved.stay)
+  @page = :form
+  @notice = :done("These are the saved party and dates, at today's prices.")
+}
+
+// A comparison runs a search, so it's kept while it's being scrolled.
+pub fn App.comparison_for(edit self, saved: Quote) -> Report {
+  if @last_comparison is some(last) and last.saved == saved and last.terms == @form.terms {
+    return last.report
+  }
+
+  report = comparison.compare(saved, @form.terms)
+  @last_comparison = Comparison { saved, terms: @form.terms, report }
+  report
 }

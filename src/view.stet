@@ -5,6 +5,7 @@ import ./screens/contract_page
 import ./screens/dialogs
 import ./screens/form_page
 import ./screens/nights_page
+import ./screens/saved_page
 import ./screens/styles
 
 pub fn show(edit app: App) {
@@ -26,6 +27,7 @@ pub fn show(edit app: App) {
   match app.page {
     :form => form_page.show(edit app)
     :nights => nights_page.show(edit app.form)
+    :saved => saved_page.show(edit app)
     :contract => contract_page.show(app.form.terms)
   }
 
@@ -43,7 +45,13 @@ pub fn show(edit app: App) {
   ui.column(height: :fixed(2), () => if app.dialog is none {
     ui.key_help()
     ui.spacer()
-    styles.hints([("s", "save quote"), ("r", "reload contract"), ("q", "quit")])
+    styles.hints([
+      ("1-4", "page"),
+      ("tab", "next panel"),
+      ("s", "save quote"),
+      ("r", "reload contract"),
+      ("q", "quit"),
+    ])
   })
 
   dialogs.show(edit app)

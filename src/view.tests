@@ -42,7 +42,7 @@ fn amend_contract(part: Str, replacement: Str) {
 
 test "the whole contract can be read" {
   var planner = Planner()
-  expect planner.press("3").contains("High: 2027-07-10 to 2027-08-27")
+  expect planner.press("4").contains("High: 2027-07-10 to 2027-08-27")
   expect planner.press(end).contains("7 for 6: stay 7, pay 6, repeats")
 }
 
@@ -159,4 +159,40 @@ test "a file that isn't saved quotes is never replaced" {
   expect planner.press("{add_family}s").contains("doesn't hold saved quotes")
   expect Fs.files["quotes.json"] == contents
   expect Planner() fails storage.StorageError { .. }
+}
+
+test "a saved quote is compared with the contract as soon as that's reloaded" {
+  var planner = Planner()
+  expect planner.press("{add_family}s3").contains("Now: 624.00 EUR, unchanged")
+  amend_contract("52", "55")
+  expect planner.press("r")
+    .contains(each("Saved: 624.00 EUR", "Now: 660.00 EUR, up 36.00", "+ Triple, Low: 55.00 each"))
+
+  var next_run = Planner()
+  expect next_run.press("3\r").contains("Triple: Ann, Bob, Cy (11) 660.00")
+}
+
+test "deleting asks first, and leaves a quote that another planner has saved meanwhile" {
+  var planner = Planner(), colleague = Planner()
+  expect planner.press("{add_family}s>s3x").contains("Delete quote 2 for good?")
+  expect planner.press(each("n", escape)).contains("Quote 2 under today's contract")
+  _ = colleague.press("{add_family}s")
+  expect planner.press("xy").contains("Deleted quote 2.")
+  expect Planner().app.archive.quotes.map(saved => saved.number) == [1, 3]
+  expect planner.press("{end}xyxy").contains("None yet.")
+  expect planner.press("s").contains("Saved as quote 4.")
+}
+
+type Choices = List<u8> where it.size <= 40
+
+test "no keys make the screen panic, at any size" (choices: Choices, columns: u8, rows: u8) {
+  set_time_limit(120s)
+  var planner = Planner()
+  _ = planner.press(add_family)
+  planner.session.resize((columns % 100, rows % 30))
+  for choice in choices {
+    events = planner.session.active_events()
+    planner.session.send_event(events[choice % events.size])
+    _ = planner.press("")
+  }
 }

@@ -1,6 +1,7 @@
 // The dialogs in which a planner fills in the form.
 import extra/term_ui as ui
 import /src/app { App, Notice }
+import /src/contract { Positive }
 import /src/entry { StayEntry, TravelerEntry }
 import /src/form { Form }
 import /src/party { Position, Sharing }
@@ -8,13 +9,14 @@ import /src/wording
 import ./styles
 
 pub fn show(edit app: App) {
-  edit dialog = app.dialog else return
+  var dialog = app.dialog.take() else return
   var is_done = false
   ui.dialog("dialog", dialog.title(), width: :fixed(56), () => {
     is_done = match edit dialog {
       :traveler(entry) => traveler_fields(edit entry, edit app.form)
       :stay(entry) => stay_fields(edit entry, edit app.form)
       :wishes(position) => wish_list(position, edit app.wish_row, edit app.form)
+      :delete(number) => confirm_deletion(number, edit app)
     } catch e {
       app.notice = :failed(e.message)
       false
@@ -25,7 +27,7 @@ pub fn show(edit app: App) {
     ui.key_help()
   })
 
-  if is_done { app.dialog = none }
+  if not is_done { app.dialog = dialog }
 }
 
 // Returns true at Enter.
@@ -85,4 +87,10 @@ fn wish_list(position: Position, edit selected: Size, edit form: Form) -> Bool {
   }
 
   ui.is_pressed(:enter)
+}
+
+fn confirm_deletion(number: Positive, edit app: App) -> Bool {
+  is_confirmed = ui.is_pressed(:char('y'), help: "delete")
+  if is_confirmed { app.delete_quote(number) }
+  ui.is_pressed(:char('n'), help: "keep") or is_confirmed
 }
