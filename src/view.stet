@@ -31,29 +31,11 @@ pub fn show(edit app: App) {
     :contract => contract_page.show(app.form.terms)
   }
 
-  if app.dialog is none and app.notice is some(notice) {
-    match notice {
-      :done(message) => ui.text(message, style: styles.good)
-      :failed(message) => ui.text(message, style: styles.bad)
-    }
-  }
-
   if app.page is not :form and ui.is_pressed(:escape, help: "back") { app.page = :form }
   if ui.is_pressed(:char('s')) { app.save_quote(Clock.now()) }
   if ui.is_pressed(:char('r')) { app.reload_contract() }
   if ui.is_pressed(:char('q')) { ui.quit() }
-  ui.column(height: :fixed(2), () => if app.dialog is none {
-    ui.key_help()
-    ui.spacer()
-    styles.hints([
-      ("1-4", "page"),
-      ("tab", "next panel"),
-      ("s", "save quote"),
-      ("r", "reload contract"),
-      ("q", "quit"),
-    ])
-  })
-
+  footer(app)
   dialogs.show(edit app)
 }
 
@@ -64,5 +46,28 @@ fn page_tabs(edit app: App) {
       style: if page == app.page { styles.current_tab } else { styles.plain },
     )
     if ui.is_pressed(:char(page.key)) { app.page = page }
+  }
+}
+
+const common_keys = [
+  ("1-4", "page"),
+  ("tab", "next panel"),
+  ("s", "save quote"),
+  ("r", "reload contract"),
+  ("q", "quit"),
+]
+
+// It's two rows tall unless a notice wraps, so that the page doesn't jump.
+fn footer(app: App) {
+  // A dialog shows its own keys and notices.
+  if app.dialog is not none {
+    return ui.column(height: :fixed(2), () => {})
+  }
+
+  ui.key_help()
+  match app.notice {
+    some(:done(message)) => ui.text(message, style: styles.good)
+    some(:failed(message)) => ui.text(message, style: styles.bad)
+    none => styles.hints(common_keys)
   }
 }
