@@ -25,5 +25,9 @@ pub fn Archive.add(edit self, quote: Quote, now: Moment) {
 pub fn Archive.delete(edit self, number: Positive) {
   claim identical(@quotes, (old @quotes).filter(saved => saved.number != number))
 
+  prove every later in 0..@quotes.size {
+    every at in 0..later { @quotes[at].number < @quotes[later].number }
+  }
+
   @quotes.retain(saved => saved.number != number)
 }
