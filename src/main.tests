@@ -44,3 +44,10 @@ test "it doesn't start with a contract that's missing or invalid" {
   Fs.files["hotel.json"] = copy `{"hotel": "Ritz"}`.bytes
   expect main() == 2 and Log.lines[1].contains("currency")
 }
+
+test "--quotes chooses where quotes are saved" {
+  run_as_written()
+  Env.arguments = ["--quotes", "summer.json"]
+  Stdin.after(1s, "a\r30\rsq")
+  expect main() == 0 and Fs.files.keys() == ["summer.json"]
+}

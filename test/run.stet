@@ -1,21 +1,26 @@
 // Types into the built program, PROGRAM, on a terminal of its own, and checks what it draws.
-//
-// Keep this to starting, a key or two and quitting. Test whole screens with a ui.Session.
 import exec
+import io
 import net
 import settings
 import tasks
+import time { Date }
 import extra/tui
 
-// Plays the program's output on `screen`, which is a terminal emulator, until that shows `text`.
-fn wait_for(terminal: net.Conn, edit screen: tui.Pane, text: Str) {
-  while not screen.frame(0).text().contains(text) {
-    output = tasks.limit_waits(10s, () => terminal.next()) catch _ { none }
-    _ = screen.push(output else panic("it didn't show {text}, but {screen.frame(0).text()}"))
+const sample: [u8] = embed "../contracts/miramar.json"
+
+type Desk { terminal: net.ConnId, screen: tui.Pane }
+
+fn Desk.press(edit self, keys: Str, expected: Str) {
+  @terminal.add(keys.bytes)
+  while not @screen.frame(0).text().contains(expected) {
+    output = tasks.limit_waits(30s, () => @terminal.next()) catch _ { none }
+    _ = @screen.push(output else panic("it didn't show {expected}, but {@screen.frame(0).text()}"))
   }
 }
 
-fn main() {
+// Starts the program on hotel.json, does the work and quits.
+fn with_program<E>(work: fn(edit Desk) fails E) {
   program = settings.program("PROGRAM") else panic("PROGRAM isn't set")
   options = exec.Start {
     input: :terminal,
@@ -25,16 +30,67 @@ fn main() {
     input_permit: exec.any_input(),
   }
 
-  // To pass arguments, write "{program} ARG" in place of `program`.
-  :started(child) = exec.start(program, options) else panic("it didn't start")
+  :started(child) = exec.start("{program} hotel.json", options) else panic("it didn't start")
   terminal = Exec.stream(child, :input) else panic("it has no terminal")
-  var screen = tui.Pane.new(80, 24, 0)
-  wait_for(terminal, edit screen, "Hotel Miramar")
-  terminal.add("r".bytes)
-  wait_for(terminal, edit screen, "built-in sample")
-  terminal.add("q".bytes)
+  var desk = Desk { terminal, screen: tui.Pane.new(80, 24, 0) }
+  desk.press("", "Party of 0")
+  work(edit desk)
+  desk.terminal.add("q".bytes)
 
   // Read to the end, since it can't end while the terminal's buffer is full.
-  while tasks.limit_waits(10s, () => terminal.next()) is not none {}
+  while tasks.limit_waits(10s, () => desk.terminal.next()) is not none {}
   if not exec.wait_for_end(child) is :exited(0) { panic("it didn't end cleanly") }
+}
+
+fn compare_across_runs() {
+  io.save("hotel.json", sample)
+  with_program((edit desk) => {
+    desk.press("aAnn\r41\raBob\r39\raCy\r11\r", "624.00")
+    desk.press("s", "Saved as quote 1.")
+    io.save("hotel.json", sample.replace("52", "55"))
+    desk.press("r", "660.00")
+  })
+
+  with_program((edit desk) => desk.press("3", "660.00 EUR, up 36.00"))
+}
+
+// Thirty types of room that any part of a party of eight could have, and a new season every week.
+fn large_contract() -> Text {
+  start = Date { year: 2027, month: 1, day: 1 }.day_number()
+  seasons = List.filled_by(52, week => {
+    (first, last) =
+      (Date.from_day_number(start + 7 * week), Date.from_day_number(start + 7 * week + 6))
+    """
+      \{"name": "W{week}", "first_night": "{first}", "last_night": "{last}"}
+      """
+  })
+
+  rooms = List.filled_by(30, kind => {
+    rates = List.filled_by(52, week => """
+      "W{week}": \{"per_person": {129 - kind}}
+      """)
+    """
+      \{"name": "R{kind}", "available": 100, "beds": 8, "rates": \{{rates.join(",")}}}
+      """
+  })
+
+  """
+    \{"hotel": "Vast", "currency": "EUR", "adult_age": 18,
+    "seasons": [{seasons.join(",")}], "rooms": [{rooms.join(",")}],
+    "free_night_offers": [\{"name": "7 for 6", "stay": 7, "pay": 6}]}
+    """
+}
+
+fn quote_eight_for_a_year() {
+  io.save("hotel.json", large_contract())
+  with_program((edit desk) => {
+    desk.press("a\r30\r".repeat(8), "Party of 8")
+    desk.press("d\r\x15364\r", "249,600.00")  // 8 people pay for 312 nights at 100.00.
+    desk.press("s3", "249,600.00 EUR, unchanged")
+  })
+}
+
+fn main() {
+  compare_across_runs()
+  quote_eight_for_a_year()
 }
