@@ -16,3 +16,17 @@ SPEC.md is a short brief, so these were decided without the owner.
 5. The first arrangement shown is the cheapest valid one, and if there is a valid one, it's found.
 6. The nights in a breakdown add up to the price quoted, and no discount or offer makes a room dearer.
 7. A saved quote keeps its prices whatever happens to the contract, and is only lost if a planner deletes it.
+
+## Other rules that a planner would notice
+- Everyone keeps one room for the whole stay, and their age on arrival holds throughout.
+- A discounted fare is rounded to the cent for each guest and night, with half a cent going up.
+- A free night is wholly free, single supplement included. Among nights at one price, the latest is the free one.
+- Arrangements count as one if they have the same types of room, with the same numbers of adults and children, at the same prices. So swapping two adults doesn't fill the list. At one total, fewer rooms come first.
+- Any adult may be the one in a child's room. A wish is what keeps a child with a parent.
+- A stay with any night outside the contract's seasons isn't quoted.
+- Ages are 0 to 130, and a rate or a supplement is at most 1,000,000,000, so that no total can overflow.
+- Names in a party differ by more than case. A blank one becomes "Guest 1", "Guest 2" and so on.
+- A contract with an unknown field, season or room is refused. At the start that exits with 2, and at a reload the earlier contract stays in use.
+- A quotes file that can't be read is never replaced: the program doesn't start, or the save fails and says so.
+- Saving keeps all of the quote's arrangements. Quotes that another run has saved appear at the next save, deletion or start. A form that wasn't saved is lost on quitting.
+- No difference is worked out between prices in different currencies.
