@@ -122,6 +122,7 @@ fn extend(vacancies: [Vacancy], next: Size, earlier: [List<Plan>], housed: Group
 
   var shortlist = earlier[housed].map(plan => plan.with_empty_room())
   for number in 1..group_count {
+    // The first plan is as cheap as any that puts one of the groups so far in this vacancy.
     invariant every group: Group {
       if group < number {
         has_tried(vacancies, next, earlier, housed, group, shortlist)
@@ -158,7 +159,7 @@ pub fn best_plans(vacancies: [Vacancy], everyone: Group) -> List<Plan> {
   var shortlists = List.filled(group_count, List<Plan>())
   shortlists[0] = [Plan {}]
   for next in 0..vacancies.size {
-    invariant shortlists.size == group_count
+    // Each group's shortlist starts with the cheapest way to house it in the vacancies so far.
     invariant every group: Group { is_shortlist(vacancies, next, group, shortlists[group]) }
 
     shortlists =

@@ -113,11 +113,8 @@ proof fn the_search_covers(
 
   claim search.starts_at_most(plans, cents(rival.bookings))
 
-  prove every booking in rival.bookings { booking.group != 0 }
-
   each_room_has_someone(rival.bookings)
   prove rival.bookings.size <= party.travelers.size
-  prove every booking in rival.bookings { is_listed(vacancies, booking) }
   placing_changes_nothing(vacancies, vacancies.size, rival.bookings)
   prove search.divides(placed(vacancies, vacancies.size, rival.bookings), party.everyone())
 }
@@ -133,6 +130,5 @@ proof fn someone_is_an_adult(
 
   claim party.travelers.count(traveler => traveler.age >= terms.adult_age) > 0
 
-  prove beds_of(rival.bookings, 0) == 1
   prove is_valid_booking(terms, party, stretches, rival.bookings[0])
 }

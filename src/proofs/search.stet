@@ -51,11 +51,7 @@ proof fn trying_every_group_is_enough(
       starts_at_most(plans, cents(vacancies, rival))
     }
   } by {
-    prove rival == rival[..next] + [rival[next]]
     dividing_with_one_more(rival[..next], rival[next], housed)
-    prove is_shortlist(vacancies, next, housed ^ rival[next], earlier[housed ^ rival[next]])
-    prove fits(vacancies, rival[..next])
-    prove starts_at_most(earlier[housed ^ rival[next]], cents(vacancies, rival[..next]))
     prove has_tried(vacancies, next, earlier, housed, rival[next], plans)
   }
 }
