@@ -28,6 +28,22 @@ pub fn is_open(room: RoomType, stretches: [Stretch]) -> Bool {
   stretches.all(stretch => room.rates.has(stretch.season))
 }
 
+// Nobody pays more than the full rate. Whoever pays less has a discount for their age, whose paying
+// adults are all in this room. Only someone who sleeps alone pays a supplement.
+spec fn is_fair(terms: Contract, room: RoomType, guests: [Traveler], charge: Charge) -> Bool {
+  room.rates.get(charge.stretch.season) is some(rate)
+    and (guests.size == 1 or charge.supplement == 0)
+    and charge.fares.size == guests.size
+    and every at, fare in charge.fares {
+      fare.price == rate.per_person
+        or (fare.price < rate.per_person and any discount in terms.child_discounts {
+          guests.count(guest => guest.age >= terms.adult_age) >= discount.paying_adults
+            and discount.min_age <= guests[at].age <= discount.max_age
+            and fare.price == fares.discounted(rate.per_person, discount.percent_off)
+        })
+    }
+}
+
 fn charge_for(
   terms: Contract,
   room: RoomType,
@@ -35,8 +51,7 @@ fn charge_for(
   guests: [Traveler],
   with_child_discounts: Bool,
 ) -> Charge {
-  // Only someone who sleeps alone pays a single supplement.
-  claim guests.size == 1 or result.supplement == 0
+  claim is_fair(terms, room, guests, result)
 
   // If every discount needs two paying adults and this room has fewer, everyone pays in full.
   claim if guests.count(guest => guest.age >= terms.adult_age) < 2
@@ -102,6 +117,8 @@ fn bill_without_offer(
 // nights.
 pub fn bill_for(terms: Contract, room: RoomType, stretches: [Stretch], guests: [Traveler]) -> Bill {
   claim result.room == room.name and result.guests == guests
+  claim result.charges.map(charge => charge.stretch) == stretches
+  claim every charge in result.charges { is_fair(terms, room, guests, charge) }
 
   // No offer makes a room dearer, even one that costs the children their discounts.
   claim result.total() <= bill_without_offer(terms, room, stretches, guests).total()

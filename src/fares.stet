@@ -11,7 +11,7 @@ pub fn count_adults(guests: [Traveler], adult_age: Age) -> Size {
 }
 
 // Rounds to the nearest cent, and a half cent up.
-fn discounted(price: Price, percent_off: Percent) -> Price {
+pub fn discounted(price: Price, percent_off: Percent) -> Price {
   claim result <= price
   claim -50 < result.units * 100 - price.units * (100 - percent_off) <= 50
 
