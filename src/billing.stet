@@ -24,7 +24,13 @@ fn is_among(limit: Names?, name: Name) -> Bool {
   if limit is some(names) { names.has(name) } else { true }
 }
 
+pub spec fn has_rates(room: RoomType, stretches: [Stretch]) -> Bool {
+  every stretch in stretches { room.rates.get(stretch.season) is not none }
+}
+
 pub fn is_open(room: RoomType, stretches: [Stretch]) -> Bool {
+  claim result == has_rates(room, stretches)
+
   stretches.all(stretch => room.rates.has(stretch.season))
 }
 

@@ -64,8 +64,20 @@ pub Contract is Json
 
 pub data InvalidContract { reason: Text }
 
+// No night is in two seasons.
+pub spec fn are_apart(seasons: [Season]) -> Bool {
+  every later in 0..seasons.size {
+    every at in 0..later {
+      seasons[at].last_night < seasons[later].first_night
+        or seasons[later].last_night < seasons[at].first_night
+    }
+  }
+}
+
 // Refuses an unknown field or name, since a misspelled rule would otherwise just change the prices.
 pub fn Contract.parse(source: [u8]) -> Contract {
+  claim if succeeds { are_apart(result.seasons) }
+
   parsed = json.decode_strict<Contract>(source) catch e { fail InvalidContract { reason: "{e}" } }
   parsed.check_seasons()
   parsed.check_names()
@@ -77,6 +89,8 @@ pub fn Contract.parse(source: [u8]) -> Contract {
 }
 
 fn Contract.check_seasons(self) {
+  claim if succeeds { are_apart(@seasons) }
+
   in_order = @seasons.sorted_by(season => season.first_night)
   for at in 1..in_order.size {
     earlier = in_order[at - 1]

@@ -56,7 +56,7 @@ spec fn is_valid_booking(
   booking: Booking,
 ) -> Bool {
   terms.rooms.get(booking.room_type) is some(room)
-    and billing.is_open(room, stretches)
+    and billing.has_rates(room, stretches)
     and is_allowed(party, booking.group, room, terms.adult_age)
     and booking.bill == billing.bill_for(terms, room, stretches, party.members(booking.group))
 }
@@ -216,6 +216,12 @@ pub fn Quote.new(terms: Contract, party: Party, stay: Stay) -> Quote {
   claim if succeeds {
     result.terms == terms and result.party == party and result.stay == stay
   }
+
+  claim if party.travelers.size > 0 {
+    (fails NoQuote.no_season(_)) == not stay.is_in_season(terms.seasons)
+  }
+
+  claim if fails NoQuote.no_season(night) { stay.is_first_without_season(terms.seasons, night) }
 
   // A party is only turned away if its dates have no season, or there's no valid way to house it.
   claim if fails and party.travelers.size > 0 and stay.stretches(terms.seasons) returns nights {

@@ -3,7 +3,7 @@ part of quote
 
 spec fn is_priced(terms: Contract, party: Party, stretches: [Stretch], vacancy: Vacancy) -> Bool {
   vacancy.room_type < terms.rooms.size
-    and billing.is_open(terms.rooms[vacancy.room_type], stretches)
+    and billing.has_rates(terms.rooms[vacancy.room_type], stretches)
     and every group: Group {
       vacancy.lettings[group] == letting_for(terms, party, stretches, vacancy.room_type, group)
         and (vacancy.lettings[group] is not none)
@@ -12,7 +12,7 @@ spec fn is_priced(terms: Contract, party: Party, stretches: [Stretch], vacancy: 
 }
 
 spec fn usable(room: RoomType, party: Party, stretches: [Stretch]) -> Int {
-  if billing.is_open(room, stretches) { min(room.available, party.travelers.size) } else { 0 }
+  if billing.has_rates(room, stretches) { min(room.available, party.travelers.size) } else { 0 }
 }
 
 spec fn is_stock(
