@@ -21,6 +21,8 @@ pub fn Charge.total(self) -> Money { @per_night() * @paid_nights() }
 pub fn Bill.total(self) -> Money { @charges.sum(charge => charge.total()) }
 
 fn is_among(limit: Names?, name: Name) -> Bool {
+  claim result == applies_to(limit, name)
+
   if limit is some(names) { names.has(name) } else { true }
 }
 
@@ -50,6 +52,34 @@ spec fn is_fair(terms: Contract, room: RoomType, guests: [Traveler], charge: Cha
     }
 }
 
+// A discount or an offer that lists no seasons, or no rooms, is for all of them.
+spec fn applies_to(limit: Names?, name: Name) -> Bool {
+  names = limit else return true
+  any listed in names { listed == name }
+}
+
+// The charge is at the room's rate for its season. Someone alone pays just that season's
+// supplement, and each guest has their due of the discounts for this season and room.
+spec fn Charge.is_due(
+  self,
+  terms: Contract,
+  room: RoomType,
+  guests: [Traveler],
+  with_child_discounts: Bool,
+) -> Bool {
+  rate = room.rates.get(@stretch.season) else return false
+  discounts = terms.child_discounts.filter(
+    discount => with_child_discounts
+      and applies_to(discount.seasons, @stretch.season)
+      and applies_to(discount.rooms, room.name)
+  )
+  @supplement.units == (if guests.size == 1 { rate.single_supplement.units } else { 0 })
+    and @fares.size == guests.size
+    and every at, fare in @fares {
+      fare.is_due(rate.per_person, discounts, terms.adult_age, guests, at)
+    }
+}
+
 fn charge_for(
   terms: Contract,
   room: RoomType,
@@ -57,6 +87,8 @@ fn charge_for(
   guests: [Traveler],
   with_child_discounts: Bool,
 ) -> Charge {
+  claim result.stretch == stretch and result.free_nights == 0
+  claim result.is_due(terms, room, guests, with_child_discounts)
   claim is_fair(terms, room, guests, result)
 
   // If every discount needs two paying adults and this room has fewer, everyone pays in full.

@@ -1,5 +1,7 @@
 // What each guest of one room pays for a night. Nothing here is told about the rest of the party,
 // so an adult in another room can't earn a discount.
+part proofs/fares
+
 import ./contract { Age, ChildDiscount, Name, Percent }
 import ./money { Money, Price }
 import ./party { Traveler }
@@ -18,18 +20,73 @@ pub fn discounted(price: Price, percent_off: Percent) -> Price {
   Money.units((price.units * (100 - percent_off) + 50) / 100)
 }
 
+// It's the full price less this percentage, to the nearest cent.
+spec fn is_reduced(price: Price, full_price: Price, percent_off: Int) -> Bool {
+  -50 < price.units * 100 - full_price.units * (100 - percent_off) <= 50
+}
+
+// This guest's place among the room's children in the discount's age range, where 1 is the eldest.
+spec fn place_of(discount: ChildDiscount, guests: [Traveler], at: Int) -> Int {
+  range_list(0, guests.size).count(other => is_no_later(discount, guests, other, at))
+}
+
+spec fn is_no_later(discount: ChildDiscount, guests: [Traveler], other: Int, at: Int) -> Bool {
+  guests.get(other) is some(child)
+    and guests.get(at) is some(guest)
+    and discount.min_age <= child.age <= discount.max_age
+    and (child.age > guest.age or (child.age == guest.age and other <= at))
+}
+
+// The discount is for this guest's age and place, and its paying adults are among these guests.
+spec fn earns(discount: ChildDiscount, adult_age: Age, guests: [Traveler], at: Int) -> Bool {
+  0 <= at < guests.size
+    and discount.min_age <= guests[at].age <= discount.max_age
+    and guests.count(guest => guest.age >= adult_age) >= discount.paying_adults
+    and (if discount.nth_child is some(nth) { place_of(discount, guests, at) == nth } else { true })
+}
+
+// The fare has the largest discount that the guest earns, or is the full price if they earn none.
+pub spec fn Fare.is_due(
+  self,
+  full_price: Price,
+  discounts: [ChildDiscount],
+  adult_age: Age,
+  guests: [Traveler],
+  at: Int,
+) -> Bool {
+  earned = discounts.filter(discount => earns(discount, adult_age, guests, at))
+  name = @discount else return earned.is_empty() and @price == full_price
+  any given in earned {
+    given.name == name
+      and is_reduced(@price, full_price, given.percent_off)
+      and every other in earned { other.percent_off <= given.percent_off }
+  }
+}
+
 fn is_for_age(discount: ChildDiscount, age: Age) -> Bool {
   discount.min_age <= age <= discount.max_age
 }
 
 // Counts from the eldest child in the discount's age range. Twins go in the party's order.
 fn children_ahead(discount: ChildDiscount, guests: [Traveler], at: Size) -> Int {
+  require at < guests.size
+
+  claim if is_for_age(discount, guests[at].age) {
+    result + 1 == place_of(discount, guests, at)
+  } by {
+    elders_and_twins_come_first(discount, guests, at, guests.size)
+  }
+
   age = guests[at].age
   guests.count(guest => guest.age > age and is_for_age(discount, guest.age))
     + guests[..at].count(guest => guest.age == age)
 }
 
 fn qualifies(discount: ChildDiscount, adult_age: Age, guests: [Traveler], at: Size) -> Bool {
+  require at < guests.size
+
+  claim result == earns(discount, adult_age, guests, at)
+
   is_for_age(discount, guests[at].age)
     and count_adults(guests, adult_age) >= discount.paying_adults
     and (discount.nth_child is none
@@ -46,6 +103,7 @@ pub fn fare_of(
 ) -> Fare {
   require at < guests.size
 
+  claim result.is_due(full_price, discounts, adult_age, guests, at)
   claim result.price <= full_price
 
   // Whoever pays less than the full price does so by a discount that's for their age, and whose
@@ -59,4 +117,18 @@ pub fn fare_of(
   earned = discounts.filter(discount => qualifies(discount, adult_age, guests, at))
   best = earned.max_by(discount => discount.percent_off) else return Fare { price: full_price }
   Fare { price: discounted(full_price, best.percent_off), discount: best.name }
+}
+
+// However many of a room's children are of one age, only one of them is the first, or the second.
+pub proof fn one_child_has_each_place(
+  discount: ChildDiscount,
+  adult_age: Age,
+  guests: [Traveler],
+  one: Size,
+  other: Size,
+) {
+  require discount.nth_child is not none
+  require earns(discount, adult_age, guests, one), earns(discount, adult_age, guests, other)
+
+  claim one == other
 }

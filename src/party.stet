@@ -44,6 +44,9 @@ pub fn Party.everyone(self) -> Group {
 
 // The group's travelers, in the party's order.
 pub fn Party.members(self, group: Group) -> List<Traveler> {
+  claim result == range_list(0, @travelers.size)
+    .filter(position => includes(group, position))
+    .map(position => @travelers[position])
   claim result.size == range_list(0, @travelers.size).count(position => includes(group, position))
   claim every traveler: Traveler {
     result.has(traveler) == any position in 0..@travelers.size {
