@@ -12,13 +12,33 @@ pub data Charge { stretch: Stretch, fares: List<Fare>, supplement: Price, free_n
 
 pub data Bill { room: Name, guests: List<Traveler>, charges: List<Charge>, offer: Name? = none }
 
-pub fn Charge.per_night(self) -> Money { @fares.sum(fare => fare.price) + @supplement }
+spec fn Charge.nightly_cents(self) -> Int {
+  @fares.sum(fare => fare.price.units) + @supplement.units
+}
+
+spec fn Charge.cents(self) -> Int { @nightly_cents() * (@stretch.nights - @free_nights) }
+
+pub spec fn Bill.cents(self) -> Int { @charges.sum(charge => charge.cents()) }
+
+pub fn Charge.per_night(self) -> Money {
+  claim result.units == @nightly_cents()
+
+  @fares.sum(fare => fare.price) + @supplement
+}
 
 pub fn Charge.paid_nights(self) -> Int { @stretch.nights - @free_nights }
 
-pub fn Charge.total(self) -> Money { @per_night() * @paid_nights() }
+pub fn Charge.total(self) -> Money {
+  claim result.units == @cents()
 
-pub fn Bill.total(self) -> Money { @charges.sum(charge => charge.total()) }
+  @per_night() * @paid_nights()
+}
+
+pub fn Bill.total(self) -> Money {
+  claim result.units == @cents()
+
+  @charges.sum(charge => charge.total())
+}
 
 fn is_among(limit: Names?, name: Name) -> Bool {
   claim result == applies_to(limit, name)
@@ -113,7 +133,56 @@ fn charge_for(
   }
 }
 
+spec fn free_nights_due(offer: Offer, nights: Int) -> Int {
+  if nights < offer.stay { return 0 }
+  if offer.repeats {
+    nights / offer.stay * (offer.stay - offer.pay)
+  } else {
+    offer.stay - offer.pay
+  }
+}
+
+spec fn Charge.counts_toward(self, offer: Offer) -> Bool {
+  applies_to(offer.seasons, @stretch.season)
+}
+
+// The cheapest night is made free first, and of two at one price, the later.
+spec fn is_freed_before(charges: [Charge], one: Int, other: Int) -> Bool {
+  charges.get(one) is some(first)
+    and charges.get(other) is some(second)
+    and (first.nightly_cents() < second.nightly_cents()
+      or (first.nightly_cents() == second.nightly_cents() and one > other))
+}
+
+// Just as many nights are free as the offer gives, all of them in its seasons, and none ahead of
+// its turn.
+spec fn honors(charges: [Charge], offer: Offer) -> Bool {
+  counted =
+    charges.sum(charge => if charge.counts_toward(offer) { charge.stretch.nights } else { 0 })
+  charges.sum(charge => charge.free_nights) == free_nights_due(offer, counted)
+    and (every charge in charges { charge.counts_toward(offer) or charge.free_nights == 0 })
+    and every one, first in charges {
+      every other, second in charges {
+        if first.counts_toward(offer)
+            and second.free_nights > 0
+            and is_freed_before(charges, one, other) {
+          first.free_nights == first.stretch.nights
+        }
+      }
+    }
+}
+
+// The two lists differ at most in which nights are free.
+spec fn have_same_rates(these: [Charge], those: [Charge]) -> Bool {
+  these.size == those.size and every at, charge in these {
+    identical(charge.stretch, those[at].stretch)
+      and identical(charge.fares, those[at].fares)
+      and charge.supplement == those[at].supplement
+  }
+}
+
 fn nights_earned(offer: Offer, nights: Size) -> Size {
+  claim result == free_nights_due(offer, nights)
   claim (result > 0) == (nights >= offer.stay)
 
   // An offer never gives away the whole stay.
@@ -125,13 +194,60 @@ fn nights_earned(offer: Offer, nights: Size) -> Size {
 
 // Only nights in the offer's seasons count toward it, and the cheapest of those become free.
 fn Bill.apply(edit self, offer: Offer) {
+  proved require every charge in @charges { charge.free_nights == 0 }
+
+  claim honors(@charges, offer) and have_same_rates(@charges, old @charges)
+  claim @room == old @room and @guests == old @guests and @offer == offer.name
+
   var counted = List<Size>()
   for at, charge in reverse @charges {
+    invariant every each in counted {
+      at <= each < @charges.size and @charges[each].counts_toward(offer)
+    }
+
+    invariant every each in at..@charges.size {
+      if @charges[each].counts_toward(offer) { counted.has(each) }
+    }
+
+    invariant every later in 0..counted.size {
+      every earlier in 0..later { counted[earlier] > counted[later] }
+    }
+
+    invariant counted.sum(each => @charges[each].stretch.nights)
+      == @charges[at..].sum(each => if each.counts_toward(offer) { each.stretch.nights } else { 0 })
+
     if is_among(offer.seasons, charge.stretch.season) { counted.push(at) }
   }
 
   var left = nights_earned(offer, counted.sum(at => @charges[at].stretch.nights))
-  for at in counted.sorted_by(each => @charges[each].per_night()) {
+  spec due = left
+  spec before = @charges
+  in_turn = counted.sorted_by(each => @charges[each].per_night())
+  prove every each in in_turn { each < before.size and before[each].counts_toward(offer) }
+  prove every each, charge in before {
+    if charge.counts_toward(offer) { in_turn.has(each) }
+  }
+
+  prove every later in 0..in_turn.size {
+    every earlier in 0..later { is_freed_before(before, in_turn[earlier], in_turn[later]) }
+  }
+
+  prove left <= in_turn.sum(each => before[each].stretch.nights)
+  for turn, at in in_turn {
+    invariant have_same_rates(@charges, before)
+    invariant @charges.sum(charge => charge.free_nights) + left == due
+    invariant left <= in_turn[turn..].sum(each => before[each].stretch.nights)
+    invariant every each, charge in @charges {
+      charge.free_nights == 0 or in_turn[..turn].has(each)
+    }
+
+    invariant every earlier in 0..turn {
+      if @charges[in_turn[earlier]].free_nights < before[in_turn[earlier]].stretch.nights {
+        left == 0
+          and every later in earlier + 1..in_turn.size { @charges[in_turn[later]].free_nights == 0 }
+      }
+    }
+
     free_nights = min(left, @charges[at].stretch.nights)
     @charges[at].free_nights = free_nights
     left -= free_nights
