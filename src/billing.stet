@@ -1,4 +1,6 @@
 // The bill for one room, for the whole stay.
+part proofs/billing
+
 import ./contract { Contract, Name, Names, Offer, RoomType }
 import ./fares { Fare }
 import ./money { Money, Price }
@@ -256,6 +258,41 @@ fn Bill.apply(edit self, offer: Offer) {
   @offer = offer.name
 }
 
+spec fn are_due(
+  charges: [Charge],
+  terms: Contract,
+  room: RoomType,
+  stretches: [Stretch],
+  guests: [Traveler],
+  with_child_discounts: Bool,
+) -> Bool {
+  charges.size == stretches.size and every at, charge in charges {
+    charge.stretch == stretches[at] and charge.is_due(terms, room, guests, with_child_discounts)
+  }
+}
+
+// A bill that the contract allows: one with no offer, or with any one offer that's for this room.
+pub spec fn Bill.is_by_contract(
+  self,
+  terms: Contract,
+  room: RoomType,
+  stretches: [Stretch],
+  guests: [Traveler],
+) -> Bool {
+  if @room != room.name or @guests != guests { return false }
+  if @offer is some(name) {
+    any offer in terms.free_night_offers {
+      offer.name == name
+        and applies_to(offer.rooms, room.name)
+        and are_due(@charges, terms, room, stretches, guests, offer.with_child_discounts)
+        and honors(@charges, offer)
+    }
+  } else {
+    are_due(@charges, terms, room, stretches, guests, true)
+      and every charge in @charges { charge.free_nights == 0 }
+  }
+}
+
 fn bill_without_offer(
   terms: Contract,
   room: RoomType,
@@ -263,6 +300,9 @@ fn bill_without_offer(
   guests: [Traveler],
   with_child_discounts: Bool = true,
 ) -> Bill {
+  claim are_due(result.charges, terms, room, stretches, guests, with_child_discounts)
+  claim every charge in result.charges { charge.free_nights == 0 }
+
   charges = stretches.map(stretch => charge_for(terms, room, stretch, guests, with_child_discounts))
   Bill { room: room.name, guests, charges }
 }
@@ -274,14 +314,30 @@ pub fn bill_for(terms: Contract, room: RoomType, stretches: [Stretch], guests: [
   claim result.charges.map(charge => charge.stretch) == stretches
   claim every charge in result.charges { is_fair(terms, room, guests, charge) }
 
+  // The bill is one that the contract allows, and none that it allows is cheaper.
+  claim result.is_by_contract(terms, room, stretches, guests)
+  claim every rival: Bill {
+    if rival.is_by_contract(terms, room, stretches, guests) { result.cents() <= rival.cents() }
+  }
+
   // No offer makes a room dearer, even one that costs the children their discounts.
   claim result.total() <= bill_without_offer(terms, room, stretches, guests).total()
 
   var best = bill_without_offer(terms, room, stretches, guests)
-  for offer in terms.free_night_offers {
+  spec plain = best
+  proof no_offer_has_one_price(plain.charges, terms, room, stretches, guests)
+  for at, offer in terms.free_night_offers {
+    invariant best.is_by_contract(terms, room, stretches, guests) and best.cents() <= plain.cents()
+    invariant every tried in terms.free_night_offers[..at] {
+      if applies_to(tried.rooms, room.name) {
+        costs_at_least(tried, best.cents(), terms, room, stretches, guests)
+      }
+    }
+
     if not is_among(offer.rooms, room.name) { continue }
     var offered = bill_without_offer(terms, room, stretches, guests, offer.with_child_discounts)
     offered.apply(offer)
+    proof an_offer_has_one_price(offer, offered.charges, terms, room, stretches, guests)
     if offered.total() < best.total() { best = offered }
   }
 
