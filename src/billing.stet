@@ -279,6 +279,8 @@ pub spec fn Bill.is_by_contract(
   stretches: [Stretch],
   guests: [Traveler],
 ) -> Bool {
+  opaque
+
   if @room != room.name or @guests != guests { return false }
   if @offer is some(name) {
     any offer in terms.free_night_offers {
@@ -290,6 +292,18 @@ pub spec fn Bill.is_by_contract(
   } else {
     are_due(@charges, terms, room, stretches, guests, true)
       and every charge in @charges { charge.free_nights == 0 }
+  }
+}
+
+pub spec fn no_bill_is_under(
+  cents: Int,
+  terms: Contract,
+  room: RoomType,
+  stretches: [Stretch],
+  guests: [Traveler],
+) -> Bool {
+  every rival: Bill {
+    if rival.is_by_contract(terms, room, stretches, guests) { cents <= rival.cents() }
   }
 }
 
@@ -316,9 +330,7 @@ pub fn bill_for(terms: Contract, room: RoomType, stretches: [Stretch], guests: [
 
   // The bill is one that the contract allows, and none that it allows is cheaper.
   claim result.is_by_contract(terms, room, stretches, guests)
-  claim every rival: Bill {
-    if rival.is_by_contract(terms, room, stretches, guests) { result.cents() <= rival.cents() }
-  }
+  claim no_bill_is_under(result.cents(), terms, room, stretches, guests)
 
   // No offer makes a room dearer, even one that costs the children their discounts.
   claim result.total() <= bill_without_offer(terms, room, stretches, guests).total()

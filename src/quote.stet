@@ -48,7 +48,7 @@ spec fn is_allowed(party: Party, group: Group, room: RoomType, adult_age: Age) -
     }
 }
 
-// The room is open, these guests may have it, and their bill is the contract's.
+// The room is open, these guests may have it, and their bill is one that the contract allows.
 spec fn is_valid_booking(
   terms: Contract,
   party: Party,
@@ -58,7 +58,20 @@ spec fn is_valid_booking(
   terms.rooms.get(booking.room_type) is some(room)
     and billing.has_rates(room, stretches)
     and is_allowed(party, booking.group, room, terms.adult_age)
-    and booking.bill == billing.bill_for(terms, room, stretches, party.members(booking.group))
+    and booking.bill.is_by_contract(terms, room, stretches, party.members(booking.group))
+}
+
+// Each room has the bill that's best for its guests.
+spec fn is_billed(
+  terms: Contract,
+  party: Party,
+  stretches: [Stretch],
+  bookings: [Booking],
+) -> Bool {
+  every booking in bookings {
+    terms.rooms.get(booking.room_type) is some(room)
+      and booking.bill == billing.bill_for(terms, room, stretches, party.members(booking.group))
+  }
 }
 
 // Every traveler is in exactly one room, the hotel has that many, and each is validly booked.
@@ -73,7 +86,7 @@ spec fn is_valid(terms: Contract, party: Party, stretches: [Stretch], bookings: 
     and every booking in bookings { is_valid_booking(terms, party, stretches, booking) }
 }
 
-spec fn cents(bookings: [Booking]) -> Int { bookings.sum(booking => booking.bill.total().units) }
+spec fn cents(bookings: [Booking]) -> Int { bookings.sum(booking => booking.bill.cents()) }
 
 // If there's any valid arrangement, then there's a first one here, and it costs no more.
 spec fn starts_with_cheapest(
@@ -110,7 +123,14 @@ fn letting_for(
   claim (result is not none) == is_allowed(party, group, terms.rooms[room_type], terms.adult_age)
   claim if result is some(letting) {
     letting.price
-      == billing.bill_for(terms, terms.rooms[room_type], stretches, party.members(group)).total()
+        == billing.bill_for(terms, terms.rooms[room_type], stretches, party.members(group)).total()
+      and billing.no_bill_is_under(
+        letting.price.units,
+        terms,
+        terms.rooms[room_type],
+        stretches,
+        party.members(group),
+      )
   }
 
   room = terms.rooms[room_type]
@@ -159,6 +179,7 @@ fn itemize(
   proved require search.is_sound(vacancies, vacancies.size, party.everyone(), plan)
 
   claim is_valid(terms, party, stretches, result.bookings)
+  claim is_billed(terms, party, stretches, result.bookings)
   claim cents(result.bookings) == plan.total.units
 
   var bookings = List<Booking>()
@@ -169,6 +190,7 @@ fn itemize(
     }
 
     invariant every booking in bookings { is_valid_booking(terms, party, stretches, booking) }
+    invariant is_billed(terms, party, stretches, bookings)
     invariant every kind: Size {
       bookings.count(booking => booking.room_type == kind)
         <= vacancies[..at].count(vacancy => vacancy.room_type == kind)
@@ -187,6 +209,7 @@ fn itemize(
 
 fn best_arrangements(terms: Contract, party: Party, stretches: [Stretch]) -> List<Arrangement> {
   claim every arrangement in result { is_valid(terms, party, stretches, arrangement.bookings) }
+  claim every arrangement in result { is_billed(terms, party, stretches, arrangement.bookings) }
   claim starts_with_cheapest(terms, party, stretches, result)
 
   vacancies = find_vacancies(terms, party, stretches)
@@ -206,6 +229,7 @@ pub fn Quote.new(terms: Contract, party: Party, stay: Stay) -> Quote {
   claim if succeeds {
     every arrangement in result.arrangements {
       is_valid(terms, party, stay.stretches(terms.seasons), arrangement.bookings)
+        and is_billed(terms, party, stay.stretches(terms.seasons), arrangement.bookings)
     }
   }
 

@@ -56,7 +56,7 @@ spec fn placed(vacancies: [Vacancy], used: Int, bookings: [Booking]) -> [Group] 
   }
 }
 
-proof fn placing_changes_nothing(vacancies: [Vacancy], used: Size, bookings: [Booking]) {
+proof fn placing_costs_no_more(vacancies: [Vacancy], used: Size, bookings: [Booking]) {
   require used <= vacancies.size
   require every kind: Size {
     bookings.count(booking => booking.room_type == kind)
@@ -72,7 +72,7 @@ proof fn placing_changes_nothing(vacancies: [Vacancy], used: Size, bookings: [Bo
     groups.count(group => includes(group, position)) == beds_of(bookings, position)
   }
 
-  claim search.cents(vacancies, groups) == cents(bookings)
+  claim search.cents(vacancies, groups) <= cents(bookings)
 
   if used == 0 {
     if bookings.size > 0 {
@@ -84,16 +84,17 @@ proof fn placing_changes_nothing(vacancies: [Vacancy], used: Size, bookings: [Bo
   }
 
   match bookings.find_where(booking => booking.room_type == vacancies[used - 1].room_type) {
-    some(at) => placing_changes_nothing(vacancies, used - 1, bookings.without(at))
-    none => placing_changes_nothing(vacancies, used - 1, bookings)
+    some(at) => placing_costs_no_more(vacancies, used - 1, bookings.without(at))
+    none => placing_costs_no_more(vacancies, used - 1, bookings)
   }
 }
 
-// Any vacancy of the booking's type is open to its group, at its price.
+// Any vacancy of the booking's type is open to its group, at no more than its bill.
 spec fn is_listed(vacancies: [Vacancy], booking: Booking) -> Bool {
   every at, vacancy in vacancies {
     if vacancy.room_type == booking.room_type {
-      search.price_at(vacancies, at, booking.group) == booking.bill.total()
+      search.price_at(vacancies, at, booking.group) is some(price)
+        and price.units <= booking.bill.cents()
     }
   }
 }
@@ -115,7 +116,7 @@ proof fn the_search_covers(
 
   each_room_has_someone(rival.bookings)
   prove rival.bookings.size <= party.travelers.size
-  placing_changes_nothing(vacancies, vacancies.size, rival.bookings)
+  placing_costs_no_more(vacancies, vacancies.size, rival.bookings)
   prove search.divides(placed(vacancies, vacancies.size, rival.bookings), party.everyone())
 }
 
