@@ -78,6 +78,11 @@ pub spec fn are_apart(seasons: [Season]) -> Bool {
 pub fn Contract.parse(source: [u8]) -> Contract {
   claim if succeeds { are_apart(result.seasons) }
 
+  // No adult can get a child's discount, so each adult who earns one for a child pays in full.
+  claim if succeeds {
+    every discount in result.child_discounts { discount.max_age < result.adult_age }
+  }
+
   parsed = json.decode_strict<Contract>(source) catch e { fail InvalidContract { reason: "{e}" } }
   parsed.check_seasons()
   parsed.check_names()

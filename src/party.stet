@@ -108,7 +108,11 @@ pub fn Party.set_wish(edit self, one: Position, other: Position, sharing: Sharin
   }
 }
 
-pub fn Party.without_wishes(self) -> Party { Party { travelers: @travelers } }
+pub fn Party.without_wishes(self) -> Party {
+  claim result.travelers == @travelers and result.wishes.is_empty()
+
+  Party { travelers: @travelers }
+}
 
 fn Wish.is_between(self, one: Position, other: Position) -> Bool {
   @first == min(one, other) and @second == max(one, other)

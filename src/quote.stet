@@ -86,6 +86,10 @@ spec fn is_valid(terms: Contract, party: Party, stretches: [Stretch], bookings: 
     and every booking in bookings { is_valid_booking(terms, party, stretches, booking) }
 }
 
+spec fn can_house(terms: Contract, party: Party, stretches: [Stretch]) -> Bool {
+  any arrangement: Arrangement { is_valid(terms, party, stretches, arrangement.bookings) }
+}
+
 spec fn cents(bookings: [Booking]) -> Int { bookings.sum(booking => booking.bill.cents()) }
 
 // If there's any valid arrangement, then there's a first one here, and it costs no more.
@@ -211,6 +215,7 @@ fn best_arrangements(terms: Contract, party: Party, stretches: [Stretch]) -> Lis
   claim every arrangement in result { is_valid(terms, party, stretches, arrangement.bookings) }
   claim every arrangement in result { is_billed(terms, party, stretches, arrangement.bookings) }
   claim starts_with_cheapest(terms, party, stretches, result)
+  claim (result.size > 0) == can_house(terms, party, stretches)
 
   vacancies = find_vacancies(terms, party, stretches)
   plans = search.best_plans(vacancies, party.everyone())
@@ -241,15 +246,28 @@ pub fn Quote.new(terms: Contract, party: Party, stay: Stay) -> Quote {
     result.terms == terms and result.party == party and result.stay == stay
   }
 
+  // A party is only turned away if its dates have no season, or there's no valid way to house it.
+  claim if fails and party.travelers.size > 0 and stay.stretches(terms.seasons) returns nights {
+    every rival: Arrangement { not is_valid(terms, party, nights, rival.bookings) }
+  }
+
+  // The reason that's given is true.
+  claim (fails NoQuote.nobody) == party.travelers.is_empty()
   claim if party.travelers.size > 0 {
     (fails NoQuote.no_season(_)) == not stay.is_in_season(terms.seasons)
   }
 
   claim if fails NoQuote.no_season(night) { stay.is_first_without_season(terms.seasons, night) }
+  claim if party.travelers.size > 0 and stay.is_in_season(terms.seasons) {
+    (fails NoQuote.no_adult) == every traveler in party.travelers { traveler.age < terms.adult_age }
+  }
 
-  // A party is only turned away if its dates have no season, or there's no valid way to house it.
-  claim if fails and party.travelers.size > 0 and stay.stretches(terms.seasons) returns nights {
-    every rival: Arrangement { not is_valid(terms, party, nights, rival.bookings) }
+  claim if fails NoQuote.wishes_unmet {
+    can_house(terms, party.without_wishes(), stay.stretches(terms.seasons))
+  }
+
+  claim if fails NoQuote.no_rooms {
+    not can_house(terms, party.without_wishes(), stay.stretches(terms.seasons))
   }
 
   if party.travelers.is_empty() { fail NoQuote.nobody }
