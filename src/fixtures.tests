@@ -5,6 +5,9 @@ import ./party { Party, Traveler }
 import ./report { Report }
 import ./stay { Stay }
 
+// What the first version of the program saved for travelers of 41, 39 and 11, under the sample.
+pub const saved_file: Str = embed "golden/quotes.json"
+
 const names = ["Ann", "Bob", "Cy", "Di", "Ed", "Flo", "Gus", "Hal"]
 
 // Names the travelers Ann, Bob, Cy and so on.

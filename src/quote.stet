@@ -75,7 +75,12 @@ spec fn is_billed(
 }
 
 // Every traveler is in exactly one room, the hotel has that many, and each is validly booked.
-spec fn is_valid(terms: Contract, party: Party, stretches: [Stretch], bookings: [Booking]) -> Bool {
+pub spec fn is_valid(
+  terms: Contract,
+  party: Party,
+  stretches: [Stretch],
+  bookings: [Booking],
+) -> Bool {
   (every position in 0..max_travelers {
     bookings.count(booking => includes(booking.group, position))
       == (if position < party.travelers.size { 1 } else { 0 })
@@ -103,6 +108,12 @@ spec fn starts_with_cheapest(
     if is_valid(terms, party, stretches, rival.bookings) {
       arrangements.size > 0 and cents(arrangements[0].bookings) <= cents(rival.bookings)
     }
+  }
+}
+
+pub spec fn is_cheapest_first(arrangements: [Arrangement]) -> Bool {
+  every at in 1..arrangements.size {
+    cents(arrangements[at - 1].bookings) <= cents(arrangements[at].bookings)
   }
 }
 
@@ -215,6 +226,7 @@ fn best_arrangements(terms: Contract, party: Party, stretches: [Stretch]) -> Lis
   claim every arrangement in result { is_valid(terms, party, stretches, arrangement.bookings) }
   claim every arrangement in result { is_billed(terms, party, stretches, arrangement.bookings) }
   claim starts_with_cheapest(terms, party, stretches, result)
+  claim is_cheapest_first(result)
   claim (result.size > 0) == can_house(terms, party, stretches)
 
   vacancies = find_vacancies(terms, party, stretches)
@@ -242,6 +254,7 @@ pub fn Quote.new(terms: Contract, party: Party, stay: Stay) -> Quote {
     starts_with_cheapest(terms, party, stay.stretches(terms.seasons), result.arrangements)
   }
 
+  claim if succeeds { is_cheapest_first(result.arrangements) }
   claim if succeeds {
     result.terms == terms and result.party == party and result.stay == stay
   }

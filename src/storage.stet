@@ -2,6 +2,7 @@
 import io
 import json
 import ./archive { Archive }
+import ./audit
 import ./contract { Contract }
 
 // With no contract file, the sample that's built in is used.
@@ -21,9 +22,22 @@ pub fn Storage.read_contract(self) -> Contract {
 const wait_for_turn = 5s
 
 fn Storage.decode_archive(self, contents: [u8]) -> Archive {
-  json.decode_saved<Archive>(contents) catch e {
+  claim if succeeds {
+    every saved in result.quotes { audit.flaw_in(saved.quote) is none }
+  }
+
+  archive = json.decode_saved<Archive>(contents) catch e {
     fail StorageError { message: "{@quotes_file.display()} doesn't hold saved quotes: {e}" }
   }
+
+  for saved in archive.quotes {
+    flaw = audit.flaw_in(saved.quote) else continue
+    fail StorageError {
+      message: "{@quotes_file.display()} is damaged: quote {saved.number} {flaw.message}",
+    }
+  }
+
+  archive
 }
 
 pub fn Storage.read_archive(self) -> Archive {

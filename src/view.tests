@@ -1,6 +1,7 @@
 // These tests press keys and read the screen, with no terminal and a fake disk.
 import system { FakeDisk }
 import ./contract
+import ./fixtures
 import ./form { Outcome }
 import ./storage { Storage }
 
@@ -159,6 +160,24 @@ test "a file that isn't saved quotes is never replaced" {
   expect planner.press("{add_family}s").contains("doesn't hold saved quotes")
   expect Fs.files["quotes.json"] == contents
   expect Planner() fails storage.StorageError { .. }
+}
+
+test "a file with a fare missing from a quote is refused, and never replaced" {
+  var planner = Planner()
+  damaged = fixtures.saved_file.replace(`"fares":[{"price":52.00},`, `"fares":[`)
+  Fs.files["quotes.json"] = copy damaged.bytes
+  expect Planner() fails storage.StorageError {
+    message: "quotes.json is damaged: quote 1 has a bill without one fare for each guest",
+  }
+
+  expect planner.press("{add_family}s").contains("Couldn't save the quote. quotes.json is damaged")
+  expect Fs.files["quotes.json"] == damaged
+}
+
+test "a file that the first version saved is still read" {
+  Fs.files["quotes.json"] = copy fixtures.saved_file.bytes
+  var planner = Planner()
+  expect planner.press("3").contains("Now: 624.00 EUR, unchanged")
 }
 
 test "a saved quote is compared with the contract as soon as that's reloaded" {
