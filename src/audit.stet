@@ -1,6 +1,11 @@
 // Checks that the parts of a quote agree, since one that's read from a file may have been edited.
-import ./contract { Contract }
-import ./party { Party, includes, max_travelers }
+// It doesn't price the quote again: who gets a discount and which nights are free are taken as
+// saved, so that a later change to those rules can't make a saved quote unreadable.
+import ./billing { Bill, Charge }
+import ./contract { Contract, RoomType }
+import ./fares { Fare }
+import ./money { Price }
+import ./party { Party, Traveler, includes, max_travelers }
 import ./quote { Arrangement, Booking, Quote }
 import ./stay { Stay, Stretch }
 
@@ -9,6 +14,7 @@ pub table Flaw | message: Str {
   rooms        | "has a room that doesn't fit its party and contract"
   nights       | "has a bill that doesn't match its dates"
   fares        | "has a bill without one fare for each guest"
+  prices       | "has a price or a free night that isn't in its contract"
   order        | "doesn't have its cheapest arrangement first"
 }
 
@@ -24,6 +30,35 @@ fn gives_each_a_bed(party: Party, arrangement: Arrangement) -> Bool {
   }
 
   true
+}
+
+fn is_contract_fare(fare: Fare, full_price: Price, terms: Contract) -> Bool {
+  name = fare.discount else return fare.price == full_price
+  terms.child_discounts.any(
+    each => each.name == name and fare.price == fares.discounted(full_price, each.percent_off)
+  )
+}
+
+fn has_contract_rates(charge: Charge, room: RoomType, terms: Contract) -> Bool {
+  claim every guests: List<Traveler> {
+    every with_discounts: Bool {
+      if charge.is_due(terms, room, guests, with_discounts) { result }
+    }
+  }
+
+  rate = room.rates.get(charge.stretch.season) else return false
+  charge.supplement == (if charge.fares.size == 1 { rate.single_supplement } else { 0 })
+    and charge.fares.all(fare => is_contract_fare(fare, rate.per_person, terms))
+}
+
+fn has_contract_prices(bill: Bill, room: RoomType, terms: Contract) -> Bool {
+  claim every stretches: List<Stretch> {
+    if bill.is_by_contract(terms, room, stretches, bill.guests) { result }
+  }
+
+  if not bill.charges.all(charge => has_contract_rates(charge, room, terms)) { return false }
+  name = bill.offer else return bill.charges.all(charge => charge.free_nights == 0)
+  terms.free_night_offers.any(offer => offer.name == name and bill.has_free_nights_of(offer))
 }
 
 fn flaw_in_booking(
@@ -46,6 +81,7 @@ fn flaw_in_booking(
   if not is_their_room { return :rooms }
   if bill.charges.map(charge => charge.stretch) != stretches { return :nights }
   if bill.charges.any(charge => charge.fares.size != bill.guests.size) { return :fares }
+  if not has_contract_prices(bill, room, saved.terms) { return :prices }
   none
 }
 

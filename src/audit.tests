@@ -1,6 +1,7 @@
 import json
 import ./archive { Archive }
-import ./fixtures { saved_file }
+import ./comparison
+import ./fixtures { report_lines, saved_file }
 
 fn read_quote(file: Str) -> Quote { json.decode_saved<Archive>(file).quotes[0].quote }
 
@@ -25,10 +26,73 @@ test flaw_after {
   `"departure":"2027-04-08"`, `"departure":"9999-12-31"` => :nights
   `"fares":[{"price":52.00},`, `"fares":[`               => :fares
   `"fares":[{"price":52.00},`, `"fares":[{"price":52.00},{"price":52.00},` => :fares
+  `{"price":52.00},{"price":52.00}`, `{"price":51.00},{"price":53.00}` => :prices
+  `"per_person":52.00`, `"per_person":55.00`             => :prices
+  `"percent_off":15`, `"percent_off":16`                 => :prices
+  `,"discount":"Off-peak child"`, ""                     => :prices
+  `"discount":"Off-peak child"`, `"discount":"Teen"`     => :prices
+  `"supplement":8.00`, `"supplement":9.00`               => :prices
+  `"free_nights":1`, `"free_nights":2`                   => :prices
+  `,"offer":"7 for 6"`, ""                               => :prices
+  `"offer":"7 for 6"`, `"offer":"8 for 7"`               => :prices
+  `"pay":6`, `"pay":6,"seasons":["High"]`                => :prices
 }
 
 test "a quote's cheapest arrangement has to come first" {
   var saved = read_quote(saved_file)
   saved.arrangements.swap(0, 1)
   expect flaw_in(saved) == :order
+}
+
+// The file without one of the objects that hold no others, such as a fare, a guest or a season.
+fn with_an_object_deleted() -> List<Text> {
+  var files = List<Text>(), start: Size? = none
+  for at, byte in saved_file.bytes {
+    if byte == '{' { start = at }
+    if byte == '}' and start.take() is some(from) {
+      files.push(
+        "{saved_file[..from]}{saved_file[at + 1..]}"
+          .replace("[,", "[")
+          .replace(",]", "]")
+          .replace(",,", ",")
+      )
+    }
+  }
+
+  files
+}
+
+// The file with one run of digits replaced, in a number, a date or a name.
+fn with_digits_replaced(digits: Str) -> List<Text> {
+  var files = List<Text>()
+  for at in 1..saved_file.size {
+    if saved_file[at].is_digit() and not saved_file[at - 1].is_digit() {
+      end = saved_file.skip(at, ascii_set("0123456789"))
+      files.push("{saved_file[..at]}{digits}{saved_file[end..]}")
+    }
+  }
+
+  files
+}
+
+test "after any one edit, a quote is refused or is shown at the prices that it was saved with" {
+  set_time_limit(120s)
+  prices = read_quote(saved_file).arrangements.map(each => each.total())
+  files = with_an_object_deleted()
+    + ["0", "3", "10", "9223372036854775807"].flat_map(with_digits_replaced)
+  var refused = 0, shown = 0
+  for file in files {
+    saved = read_quote(file) catch _ { continue }
+    if flaw_in(saved) is not none {
+      refused += 1
+      continue
+    }
+
+    expect saved.arrangements.map(each => each.total()) == prices
+    lines = report_lines(comparison.compare(saved, Contract.sample()))
+    expect lines.last() == "All rooms: 624.00 EUR"
+    shown += 1
+  }
+
+  expect refused > 100 and shown > 100
 }

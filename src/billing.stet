@@ -82,7 +82,7 @@ spec fn applies_to(limit: Names?, name: Name) -> Bool {
 
 // The charge is at the room's rate for its season. Someone alone pays just that season's
 // supplement, and each guest has their due of the discounts for this season and room.
-spec fn Charge.is_due(
+pub spec fn Charge.is_due(
   self,
   terms: Contract,
   room: RoomType,
@@ -256,6 +256,22 @@ fn Bill.apply(edit self, offer: Offer) {
   }
 
   @offer = offer.name
+}
+
+// Whether it has as many free nights as the offer gives, and all of them in the offer's seasons.
+pub fn Bill.has_free_nights_of(self, offer: Offer) -> Bool {
+  claim if honors(@charges, offer) { result }
+
+  counted = @charges.sum(charge => if is_among(offer.seasons, charge.stretch.season) {
+    charge.stretch.nights
+  } else {
+    0
+  })
+
+  @charges.sum(charge => charge.free_nights) == nights_earned(offer, counted)
+    and @charges.all(
+      charge => charge.free_nights == 0 or is_among(offer.seasons, charge.stretch.season)
+    )
 }
 
 spec fn are_due(
