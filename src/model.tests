@@ -1,13 +1,17 @@
 // Compares quotes with a slow model that lists every way of sharing rooms and prices each night by
 // itself. It's written from the rules in README.md, and shares only types with the program.
+import json
 import random
 import time { Date }
+import ./archive { Archive }
+import ./audit
 import ./comparison
-import ./contract { ChildDiscount, Contract, Name, Names, Offer, Rate, RoomType, Season }
+import ./contract { Age, ChildDiscount, Contract, Name, Names, Offer, Rate, RoomType, Season }
 import ./fixtures { date, party_aged }
+import ./form { Outcome }
 import ./money { Money }
 import ./party { Party }
-import ./quote { Quote }
+import ./quote { NoQuote, Quote }
 import ./stay { Stay }
 
 data Case { terms: Contract, party: Party, stay: Stay }
@@ -40,20 +44,27 @@ fn Case.percent_off(self, room: Room, person: Size, season: Name) -> Int {
   best
 }
 
+fn Case.night_dates(self) -> List<Date> {
+  @stay.arrival.through(@stay.departure).filter(night => night != @stay.departure)
+}
+
+fn Case.season_on(self, night: Date) -> Name? {
+  @terms.seasons.first_where(each => each.first_night <= night <= each.last_night)?.name
+}
+
 // Each night's season and price in cents, or none if the room is ever closed.
 fn Case.nights(self, room: Room, with_discounts: Bool) -> List<(Name, Int)>? {
   var nights = List<(Name, Int)>()
-  for night in @stay.arrival.through(@stay.departure) {
-    if night == @stay.departure { break }
-    season = try @terms.seasons.first_where(each => each.first_night <= night <= each.last_night)
-    rate = try @terms.rooms[room.kind].rates.get(season.name)
+  for night in @night_dates() {
+    season = try @season_on(night)
+    rate = try @terms.rooms[room.kind].rates.get(season)
     var cents = if room.people.size == 1 { rate.single_supplement.units } else { 0 }
     for person in room.people {
-      off = if with_discounts { @percent_off(room, person, season.name) } else { 0 }
+      off = if with_discounts { @percent_off(room, person, season) } else { 0 }
       cents += rate.per_person.units.mul_div(100 - off, 100, :half_up) else panic("it's small")
     }
 
-    nights.push((season.name, cents))
+    nights.push((season, cents))
   }
 
   nights
@@ -119,17 +130,35 @@ fn Case.list_from(self, person: Size, edit rooms: List<Room>, edit listing: List
   }
 }
 
-// Returns whether there was a quote.
-fn check_against_model(case: Case) -> Bool {
+// Each different arrangement's price in cents and number of rooms, with the best first.
+fn Case.ranking(self) -> List<(Int, Int)> {
   var listing = Listing {}, no_rooms = List<Room>()
-  case.list_from(0, edit no_rooms, edit listing)
-  totals = listing.totals.values().sorted()
-  quoted = Quote(case.terms, case.party, case.stay) catch _ {
-    expect totals.is_empty()
-    return false
+  @list_from(0, edit no_rooms, edit listing)
+  listing.totals.map((shape, total) => (total, Int(shape.size))).sorted()
+}
+
+// What the planner should be told, given that there's no arrangement.
+fn Case.refusal(self) -> NoQuote {
+  if @party.travelers.is_empty() { return :nobody }
+  if @night_dates().first_where(night => @season_on(night) is none) is some(night) {
+    return :no_season(night)
   }
 
-  expect quoted.arrangements.map(each => each.total().units) == totals.first_items(5)
+  if @party.travelers.all(traveler => traveler.age < @terms.adult_age) { return :no_adult }
+  easygoing = Case { ..self, party: party_aged(@party.travelers.map(traveler => traveler.age)) }
+  if easygoing.ranking().is_empty() { :no_rooms } else { :wishes_unmet }
+}
+
+fn check_against_model(case: Case) -> Outcome {
+  ranking = case.ranking()
+  quoted = Quote(case.terms, case.party, case.stay) catch reason {
+    expect ranking.is_empty() or case.party.travelers.is_empty()
+    expect reason == case.refusal()
+    return :refused(reason)
+  }
+
+  expect quoted.arrangements.map(each => (each.total().units, Int(each.bookings.size)))
+    == ranking.first_items(5)
   people = List.filled_by(case.party.travelers.size, person => Size(person))
   for arrangement in quoted.arrangements {
     var sleepers = List<Size>()
@@ -151,10 +180,18 @@ fn check_against_model(case: Case) -> Bool {
     expect comparison.reprice(quoted, arrangement, case.terms) == arrangement.total()
   }
 
-  true
+  // Whatever is quoted can be saved and read back.
+  var archive = Archive.new()
+  archive.add(quoted, Moment.epoch())
+  read_back = json.decode_saved<Archive>(json.encode(archive)).quotes[0].quote
+  expect read_back == quoted and audit.flaw_in(read_back) is none
+  :quoted(quoted)
 }
 
-fn june(day: Int) -> Date { Date.of(2027, 6, day) else panic("June has that day") }
+// The drawn dates run over the end of a year.
+fn day(number: Int) -> Date {
+  date("2027-12-20").plus_days(number) else panic("it's a small number")
+}
 
 fn some_of(edit rng: random.Rng, names: [Name]) -> Names? {
   if rng.below(2) == 0 { none } else { Names.of(names.filter(_ => rng.below(3) > 0)) }
@@ -184,72 +221,189 @@ fn random_room(edit rng: random.Rng, name: Name, seasons: [Name]) -> RoomType {
   }
 }
 
-fn random_contract(edit rng: random.Rng) -> Contract {
-  seasons: List<Name> = ["Low", "Mid", "High"]
-  rooms: List<Name> = ["A", "B", "C"]
-  Contract {
-    hotel: "Random",
-    currency: "EUR",
-    adult_age: 16 + rng.below(3),
-    seasons: List.filled_by(6, at => Season {
-      name: seasons[at % 3],
-      first_night: june(1 + 5 * at),
-      last_night: june(5 + 5 * at),
-    }),
-    rooms: rooms.map(name => random_room(edit rng, name, seasons)),
-    child_discounts: List.filled_by(rng.below(5), _ => ChildDiscount {
-      name: "Child",
-      min_age: rng.below(6),
-      max_age: 6 + rng.below(10),
-      nth_child: if rng.below(2) == 0 { 1 + rng.below(3) } else { none },
-      percent_off: 5 * rng.below(21),
-      paying_adults: 1 + rng.below(2),
-      seasons: some_of(edit rng, seasons),
-      rooms: some_of(edit rng, rooms),
-    }),
-    free_night_offers: List.filled_by(rng.below(4), _ => {
-      pay = 1 + rng.below(5)
-      Offer {
-        name: "Offer",
-        stay: pay + 1 + rng.below(3),
-        pay,
-        repeats: rng.below(2) == 0,
-        with_child_discounts: rng.below(2) == 0,
-        seasons: some_of(edit rng, seasons),
-        rooms: some_of(edit rng, rooms),
-      }
-    }),
+// Seasons of one night or more, in any order. There may be gaps, and neighbors may share a name.
+fn random_seasons(edit rng: random.Rng) -> List<Season> {
+  names: List<Name> = ["Low", "Mid", "High", "Fair"]
+  longest = [2, 6, 12, 40][rng.below(4)]
+  has_gaps = rng.below(4) == 0
+  var seasons = List<Season>(), first = 0
+  while first < 30 {
+    last = first + rng.below(longest)
+    seasons.push(Season {
+      name: names[rng.below(4)],
+      first_night: day(first),
+      last_night: day(last),
+    })
+
+    first = last + 1 + (if has_gaps { rng.below(2) * rng.below(3) } else { 0 })
+  }
+
+  rng.shuffle(edit seasons)
+  seasons
+}
+
+// Half of the age ranges are wide, so that they overlap, and the rest are anywhere.
+fn random_discount(edit rng: random.Rng, name: Name, terms: Contract) -> ChildDiscount {
+  (one, other) = if rng.below(2) == 0 {
+    (rng.below(terms.adult_age / 3), terms.adult_age - 1 - rng.below(terms.adult_age / 2))
+  } else {
+    (rng.below(terms.adult_age), rng.below(terms.adult_age))
+  }
+
+  ChildDiscount {
+    name,
+    min_age: min(one, other),
+    max_age: max(one, other),
+    nth_child: if rng.below(2) == 0 { 1 + rng.below(3) } else { none },
+    percent_off: if rng.below(2) == 0 { 25 * rng.below(5) } else { rng.below(101) },
+    paying_adults: [1, 1, 2, 2, 3][rng.below(5)],
+    seasons: some_of(edit rng, season_names(terms)),
+    rooms: some_of(edit rng, terms.rooms.map(room => room.name)),
   }
 }
 
-fn random_case(seed: u64, size: Int) -> Case {
-  var rng = random.new(seed)
-  var party =
-    party_aged(List.filled_by(size, _ => if rng.below(2) == 0 { 40 } else { rng.below(19) }))
-  for _ in 0..rng.below(4) {
+fn random_offer(edit rng: random.Rng, name: Name, terms: Contract) -> Offer {
+  pay = 1 + rng.below(5)
+  Offer {
+    name,
+    stay: pay + 1 + rng.below(3),
+    pay,
+    repeats: rng.below(2) == 0,
+    with_child_discounts: rng.below(2) == 0,
+    seasons: some_of(edit rng, season_names(terms)),
+    rooms: some_of(edit rng, terms.rooms.map(room => room.name)),
+  }
+}
+
+fn season_names(terms: Contract) -> List<Name> {
+  Set.of(terms.seasons.map(each => each.name)).keys()
+}
+
+// Two discounts, or two offers, may have one name.
+fn draw_discounts_and_offers(edit rng: random.Rng, edit terms: Contract) {
+  terms.child_discounts =
+    List.filled_by(rng.below(7), _ => random_discount(edit rng, "Child {rng.below(4)}", terms))
+  terms.free_night_offers =
+    List.filled_by(rng.below(4), _ => random_offer(edit rng, "Offer {rng.below(3)}", terms))
+}
+
+fn random_contract(edit rng: random.Rng) -> Contract {
+  var terms = Contract {
+    hotel: "Random",
+    currency: "EUR",
+    adult_age: [6, 12, 16, 17, 18, 21][rng.below(6)],
+    seasons: random_seasons(edit rng),
+    rooms: [],
+  }
+
+  for name in ["A", "B", "C"] {
+    terms.rooms.push(random_room(edit rng, name, season_names(terms)))
+  }
+
+  draw_discounts_and_offers(edit rng, edit terms)
+
+  // Going through the reader shows that a planner could have written it.
+  Contract.parse(json.encode(terms))
+}
+
+// Ages lean toward twins, and toward either side of a limit in the contract.
+fn random_ages(edit rng: random.Rng, size: Int, terms: Contract) -> List<Age> {
+  limits = terms.child_discounts.flat_map(each => [Int(each.min_age), each.max_age + 1])
+    + [terms.adult_age]
+  var ages = List<Age>()
+  for _ in 0..size {
+    age = match rng.below(10) {
+      0..=4 => terms.adult_age + rng.below(2) * rng.below(70)
+      5 => rng.choice(ages) else 40
+      6 | 7 => max(limits[rng.below(limits.size)] - rng.below(2), 0)
+      else => rng.below(terms.adult_age)
+    }
+
+    ages.push(age)
+  }
+
+  ages
+}
+
+fn random_case(edit rng: random.Rng, size: Int) -> Case {
+  terms = random_contract(edit rng)
+  var party = party_aged(random_ages(edit rng, size, terms))
+  for _ in 0..rng.below(min(size, 3) + 1) {
     (one, other) = (rng.below(size), rng.below(size))
     if one != other {
       party.set_wish(one, other, if rng.below(2) == 0 { :together } else { :apart })
     }
   }
 
-  arrival = 1 + rng.below(14)
-  stay = Stay { arrival: june(arrival), departure: june(arrival + 1 + rng.below(15)) }
-  Case { terms: random_contract(edit rng), party, stay }
+  // A few stays begin before the first season, or end after the last.
+  arrival = rng.below(18) - 1
+  stay = Stay { arrival: day(arrival), departure: day(arrival + 1 + rng.below(17)) }
+  Case { terms, party, stay }
 }
 
-type SmallParty = Int where 1 <= it <= 6
-
-test "quotes match the model" (seed: u64, size: SmallParty) {
-  _ = check_against_model(random_case(seed, size))
+fn check_drawn_case(seed: u64, size: Int) -> Outcome {
+  var rng = random.new(seed)
+  check_against_model(random_case(edit rng, size))
 }
+
+type SmallParty = Int where 0 <= it <= 6
+
+test "quotes match the model" (seed: u64, size: SmallParty) { _ = check_drawn_case(seed, size) }
 
 test "quotes for seven and eight match the model, and most have an answer" {
   set_time_limit(120s)
   var quoted = 0
   for seed in 0..100 {
-    if check_against_model(random_case(u64(seed), 7 + seed % 2)) { quoted += 1 }
+    if check_drawn_case(u64(seed), 7 + seed % 2) is :quoted(_) { quoted += 1 }
   }
 
   expect quoted > 50
+}
+
+// Several children seldom share one of the drawn rooms, and that's where their places matter.
+test "eight in one room match the model" (seed: u64) {
+  var rng = random.new(seed)
+  var case = random_case(edit rng, 8)
+  case.party = case.party.without_wishes()
+  case.terms.rooms = [
+    RoomType { name: "A", available: 1, beds: 8, rates: case.terms.rooms[0].rates },
+  ]
+  _ = check_against_model(case)
+}
+
+// The rules that came into play.
+fn features(outcome: Outcome) -> List<Str> {
+  match outcome {
+    :refused(:nobody) => ["nobody"]
+    :refused(:no_adult) => ["no adult"]
+    :refused(:no_season(_)) => ["no season"]
+    :refused(:wishes_unmet) => ["wishes unmet"]
+    :refused(:no_rooms) => ["no rooms"]
+    :quoted(quoted) => {
+      var found = List<Str>()
+      for booking in quoted.arrangements[0].bookings {
+        charges = booking.bill.charges
+        if charges.any(each => each.supplement > 0) { found.push("supplement") }
+        if charges.any(each => each.fares.count(fare => fare.discount is not none) > 1) {
+          found.push("two discounts")
+        }
+
+        if charges.count(each => each.free_nights > 0) > 1 {
+          found.push("free nights in two seasons")
+        }
+      }
+
+      found
+    }
+  }
+}
+
+test "the drawn cases reach each refusal and each kind of charge" {
+  set_time_limit(120s)
+  var counts = Map<Text, Int>()
+  for seed in 0..500 {
+    for feature in features(check_drawn_case(u64(seed), seed % 6)) { counts.increment(feature) }
+  }
+
+  expect counts.size == 8 and counts.all((_, count) => count >= 5)
 }
