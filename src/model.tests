@@ -5,13 +5,14 @@ import random
 import time { Date }
 import ./archive { Archive }
 import ./audit
+import ./billing { Bill }
 import ./comparison
 import ./contract { Age, ChildDiscount, Contract, Name, Names, Offer, Rate, RoomType, Season }
-import ./fixtures { date, party_aged }
+import ./fixtures { date, party_aged, report_lines }
 import ./form { Outcome }
 import ./money { Money }
 import ./party { Party }
-import ./quote { NoQuote, Quote }
+import ./quote { Arrangement, NoQuote, Quote }
 import ./stay { Stay }
 
 data Case { terms: Contract, party: Party, stay: Stay }
@@ -149,6 +150,28 @@ fn Case.refusal(self) -> NoQuote {
   if easygoing.ranking().is_empty() { :no_rooms } else { :wishes_unmet }
 }
 
+fn Case.people(self) -> List<Size> {
+  List.filled_by(@party.travelers.size, person => Size(person))
+}
+
+// Goes by the names on the bill, as a planner would.
+fn Case.room_of(self, bill: Bill) -> Room? {
+  kind = try @terms.rooms.find_where(each => each.name == bill.room)
+  Room { kind, people: @people().filter(person => bill.guests.has(@party.travelers[person])) }
+}
+
+// What the same people pay for the same rooms in cents, or none if they can't have them.
+fn Case.price_of(self, arrangement: Arrangement) -> Int? {
+  var total = 0, left = @terms.rooms.map(room => Int(room.available))
+  for booking in arrangement.bookings {
+    room = try @room_of(booking.bill)
+    total += try @price(room)
+    left[room.kind] -= 1
+  }
+
+  if left.all(count => count >= 0) { total } else { none }
+}
+
 fn check_against_model(case: Case) -> Outcome {
   ranking = case.ranking()
   quoted = Quote(case.terms, case.party, case.stay) catch reason {
@@ -159,24 +182,17 @@ fn check_against_model(case: Case) -> Outcome {
 
   expect quoted.arrangements.map(each => (each.total().units, Int(each.bookings.size)))
     == ranking.first_items(5)
-  people = List.filled_by(case.party.travelers.size, person => Size(person))
   for arrangement in quoted.arrangements {
     var sleepers = List<Size>()
     for booking in arrangement.bookings {
-      bill = booking.bill
-      kind = case.terms.rooms.find_where(each => each.name == bill.room) else panic("no such room")
-      room = Room {
-        kind,
-        people: people.filter(person => bill.guests.has(case.party.travelers[person])),
-      }
-
-      expect case.price(room) == bill.total().units
-      expect arrangement.bookings.count(each => each.bill.room == bill.room)
-        <= case.terms.rooms[kind].available
+      room = case.room_of(booking.bill) else panic("no such room")
+      expect case.price(room) == booking.bill.total().units
+      expect arrangement.bookings.count(each => each.bill.room == booking.bill.room)
+        <= case.terms.rooms[room.kind].available
       sleepers += room.people
     }
 
-    expect sleepers.sorted() == people
+    expect sleepers.sorted() == case.people()
     expect comparison.reprice(quoted, arrangement, case.terms) == arrangement.total()
   }
 
@@ -406,4 +422,75 @@ test "the drawn cases reach each refusal and each kind of charge" {
   }
 
   expect counts.size == 8 and counts.all((_, count) => count >= 5)
+}
+
+// Changes one thing, as a hotel might between two versions of its contract.
+fn amend(edit rng: random.Rng, edit terms: Contract) {
+  at = rng.below(terms.rooms.size)
+  other = random_room(edit rng, terms.rooms[at].name, season_names(terms))
+  match rng.below(9) {
+    0 => terms.rooms[at].rates = other.rates
+    1 => terms.rooms[at].available = rng.below(3)
+    2 => terms.rooms[at] = RoomType { ..other, rates: terms.rooms[at].rates }
+    3 => terms.rooms[at].name = "New {terms.rooms[at].name}"
+    4 => rng.shuffle(edit terms.rooms)
+    5 => terms.seasons = random_seasons(edit rng)
+    6 => terms.adult_age += 1 + rng.below(3)
+    7 => if terms.rooms.size > 1 { _ = terms.rooms.remove(at) }
+    else => draw_discounts_and_offers(edit rng, edit terms)
+  }
+}
+
+fn shown(cents: Int) -> Text { Money.units(cents).text().with_commas() }
+
+fn movement(before: Int, after: Int) -> Text {
+  if after == before { return "unchanged" }
+  "{if after > before { "up" } else { "down" }} {shown((after - before).abs())}"
+}
+
+// Returns what the Saved page says of each arrangement.
+fn check_comparison(seed: u64, size: Int) -> List<Text> {
+  var rng = random.new(seed)
+  var case = random_case(edit rng, size)
+  saved = Quote(case.terms, case.party, case.stay) catch _ { return [] }
+  for _ in 0..=rng.below(3) { amend(edit rng, edit case.terms) }
+
+  lines = report_lines(comparison.compare(saved, case.terms))
+  if case.ranking().first() is some((lowest, _)) {
+    expect lines.has("Now:   {shown(lowest)} EUR, {movement(saved.lowest_price().units, lowest)}")
+  } else {
+    expect lines.any(line => line.starts_with("Now: no quote."))
+  }
+
+  var verdicts = List<Text>()
+  for at, arrangement in saved.arrangements {
+    (was, now) = (arrangement.total().units, case.price_of(arrangement))
+    expect comparison.reprice(saved, arrangement, case.terms)?.units == now
+    verdict = if now is some(price) {
+      "now {shown(price)}, {movement(was, price)}"
+    } else {
+      "no longer possible"
+    }
+
+    expect lines.has("{at + 1}. Saved {shown(was)}, {verdict}")
+    verdicts.push(verdict)
+  }
+
+  verdicts
+}
+
+test "a saved quote is priced under a changed contract as the model prices it" (
+  seed: u64,
+  size: SmallParty,
+) {
+  _ = check_comparison(seed, size)
+}
+
+test "the drawn changes make arrangements dearer, cheaper and impossible" {
+  set_time_limit(120s)
+  verdicts =
+    List.filled_by(400, seed => check_comparison(u64(seed), 1 + seed % 6)).flat_map(each => each)
+  for word in ["up", "down", "unchanged", "no longer"] {
+    expect verdicts.count(verdict => verdict.contains(word)) >= 40
+  }
 }

@@ -30,7 +30,7 @@ pub fn Arrangement.total(self) -> Money {
 pub fn Quote.lowest_price(self) -> Money { @arrangements[0].total() }
 
 // Who may have a room to themselves.
-spec fn is_allowed(party: Party, group: Group, room: RoomType, adult_age: Age) -> Bool {
+pub spec fn is_allowed(party: Party, group: Group, room: RoomType, adult_age: Age) -> Bool {
   guests = party.members(group)
   room.min_guests <= guests.size <= room.beds
     and (any guest in guests { guest.age >= adult_age })
