@@ -14,10 +14,18 @@ pub Archive is Json { is_saved = true }
 
 pub fn Archive.new() -> Archive { Archive { quotes: [], next_number: 1 } }
 
+// Only a file that's been edited can get this far.
+pub data NoNumbersLeft {}
+
 pub fn Archive.add(edit self, quote: Quote, now: Moment) {
-  claim @quotes.size == old @quotes.size + 1 and identical(@quotes[old @quotes.size].quote, quote)
+  claim fails == (old @next_number == Int.max_value())
+  claim if succeeds {
+    @quotes.size == old @quotes.size + 1 and identical(@quotes[old @quotes.size].quote, quote)
+  }
+
   claim every at, saved in old @quotes { identical(@quotes[at], saved) }
 
+  if @next_number == Int.max_value() { fail NoNumbersLeft {} }
   @quotes.push(SavedQuote { number: @next_number, saved_at: now, quote })
   @next_number += 1
 }

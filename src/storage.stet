@@ -1,7 +1,7 @@
 // The program's files.
 import io
 import json
-import ./archive { Archive }
+import ./archive { Archive, NoNumbersLeft }
 import ./audit
 import ./contract { Contract }
 
@@ -50,11 +50,17 @@ pub fn Storage.read_archive(self) -> Archive {
 }
 
 // Changes what the file holds now, which may include other runs' quotes, and returns the result.
-pub fn Storage.change_archive(self, change: readonly fn(edit Archive)) -> Archive {
+pub fn Storage.change_archive(
+  self,
+  change: readonly fn(edit Archive) fails NoNumbersLeft,
+) -> Archive {
   var archive = Archive.new()
   io.update(@quotes_file, wait: wait_for_turn, contents => {
     archive = if contents is some(bytes) { @decode_archive(bytes) } else { Archive.new() }
-    change(edit archive)
+    change(edit archive) catch _ {
+      fail StorageError { message: "{@quotes_file.display()} has no quote numbers left" }
+    }
+
     json.encode(archive).into_bytes()
   }) catch io.Error(e) {
     fail StorageError { message: "{e.unquoted()}" }

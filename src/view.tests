@@ -174,6 +174,14 @@ test "a file with a fare missing from a quote is refused, and never replaced" {
   expect Fs.files["quotes.json"] == damaged
 }
 
+test "a save is refused if the file has used its last quote number" {
+  full = fixtures.saved_file.replace(`"next_number":2`, `"next_number":9223372036854775807`)
+  Fs.files["quotes.json"] = copy full.bytes
+  var planner = Planner()
+  expect planner.press("{add_family}s").contains("quotes.json has no quote numbers left")
+  expect Fs.files["quotes.json"] == full
+}
+
 test "a file that the first version saved is still read" {
   Fs.files["quotes.json"] = copy fixtures.saved_file.bytes
   var planner = Planner()
