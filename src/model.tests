@@ -6,6 +6,7 @@ import time { Date }
 import ./archive { Archive }
 import ./audit
 import ./billing { Bill }
+import ./breakdown
 import ./comparison
 import ./contract { Age, ChildDiscount, Contract, Name, Names, Offer, Rate, RoomType, Season }
 import ./fixtures { date, party_aged, report_lines }
@@ -13,6 +14,7 @@ import ./form { Outcome }
 import ./money { Money }
 import ./party { Party }
 import ./quote { Arrangement, NoQuote, Quote }
+import ./report { Report }
 import ./stay { Stay }
 
 data Case { terms: Contract, party: Party, stay: Stay }
@@ -172,6 +174,35 @@ fn Case.price_of(self, arrangement: Arrangement) -> Int? {
   if left.all(count => count >= 0) { total } else { none }
 }
 
+fn shown(cents: Int) -> Text { Money.units(cents).text().with_commas() }
+
+// Each room's table has each night once, in its season. A night is free or at the model's price,
+// and together they come to the model's total.
+fn Case.check_breakdown(self, arrangement: Arrangement) {
+  var report = Report.new()
+  breakdown.add_breakdown(edit report, arrangement, @terms)
+  rows = report_lines(report)
+    .map(line => line.words().map(word => Text(word)))
+    .filter(cells => cells.size > 1 and Date.parse(cells[1]) is not none)
+  dates = @night_dates()
+  expect rows.size == dates.size * arrangement.bookings.size
+  for number, booking in arrangement.bookings {
+    room = @room_of(booking.bill) else panic("no such room")
+    with_discounts =
+      booking.bill.charges.any(charge => charge.fares.any(fare => fare.discount is not none))
+    var total = 0
+    for at, (season, cents) in @nights(room, with_discounts) else panic("the room is closed") {
+      cells = rows[number * dates.size + at]
+      expect cells[1] == "{dates[at]}" and cells[2] == season
+      if cells[3] == "free" { continue }
+      expect cells[3] == shown(cents)
+      total += cents
+    }
+
+    expect @price(room) == total
+  }
+}
+
 fn check_against_model(case: Case) -> Outcome {
   ranking = case.ranking()
   quoted = Quote(case.terms, case.party, case.stay) catch reason {
@@ -195,6 +226,8 @@ fn check_against_model(case: Case) -> Outcome {
     expect sleepers.sorted() == case.people()
     expect comparison.reprice(quoted, arrangement, case.terms) == arrangement.total()
   }
+
+  case.check_breakdown(quoted.arrangements[0])
 
   // Whatever is quoted can be saved and read back.
   var archive = Archive.new()
@@ -440,8 +473,6 @@ fn amend(edit rng: random.Rng, edit terms: Contract) {
     else => draw_discounts_and_offers(edit rng, edit terms)
   }
 }
-
-fn shown(cents: Int) -> Text { Money.units(cents).text().with_commas() }
 
 fn movement(before: Int, after: Int) -> Text {
   if after == before { return "unchanged" }
