@@ -58,6 +58,7 @@ pub fn is_open(room: RoomType, stretches: [Stretch]) -> Bool {
   stretches.all(stretch => room.rates.has(stretch.season))
 }
 
+// The harm that a bill must never do, which is claimed beside the exact rule in `Charge.is_due`.
 // Nobody pays more than the full rate. Whoever pays less has a discount for their age, whose paying
 // adults are all in this room. Only someone who sleeps alone pays a supplement.
 spec fn is_fair(terms: Contract, room: RoomType, guests: [Traveler], charge: Charge) -> Bool {
@@ -225,6 +226,8 @@ fn Bill.apply(edit self, offer: Offer) {
   spec due = left
   spec before = @charges
   in_turn = counted.sorted_by(each => @charges[each].per_night())
+
+  // These are just the charges that count, and the sort is stable, so the later of a tie is first.
   prove every each in in_turn { each < before.size and before[each].counts_toward(offer) }
   prove every each, charge in before {
     if charge.counts_toward(offer) { in_turn.has(each) }
@@ -236,13 +239,13 @@ fn Bill.apply(edit self, offer: Offer) {
 
   prove left <= in_turn.sum(each => before[each].stretch.nights)
   for turn, at in in_turn {
-    invariant have_same_rates(@charges, before)
     invariant @charges.sum(charge => charge.free_nights) + left == due
     invariant left <= in_turn[turn..].sum(each => before[each].stretch.nights)
     invariant every each, charge in @charges {
       charge.free_nights == 0 or in_turn[..turn].has(each)
     }
 
+    // Once a charge is left with a paid night, there are no free ones for those after it.
     invariant every earlier in 0..turn {
       if @charges[in_turn[earlier]].free_nights < before[in_turn[earlier]].stretch.nights {
         left == 0
@@ -356,6 +359,8 @@ pub fn bill_for(terms: Contract, room: RoomType, stretches: [Stretch], guests: [
   proof no_offer_has_one_price(plain.charges, terms, room, stretches, guests)
   for at, offer in terms.free_night_offers {
     invariant best.is_by_contract(terms, room, stretches, guests) and best.cents() <= plain.cents()
+
+    // No bill under one of the offers so far is cheaper than the best.
     invariant every tried in terms.free_night_offers[..at] {
       if applies_to(tried.rooms, room.name) {
         costs_at_least(tried, best.cents(), terms, room, stretches, guests)

@@ -51,8 +51,6 @@ proof fn the_same_nights_are_free(these: [Charge], those: [Charge], offer: Offer
 
   claim every at, charge in these { charge.free_nights == those[at].free_nights }
 
-  prove these.sum(charge => if charge.counts_toward(offer) { charge.stretch.nights } else { 0 })
-    == those.sum(charge => if charge.counts_toward(offer) { charge.stretch.nights } else { 0 })
   prove (every at, charge in these { charge.free_nights <= those[at].free_nights })
     or every at, charge in these { charge.free_nights >= those[at].free_nights }
 }
@@ -76,7 +74,6 @@ proof fn no_offer_has_one_price(
     }
   } by {
     nights_have_one_price(charges, rival.charges, terms, room, stretches, guests, true)
-    prove every at, charge in charges { charge.cents() == rival.charges[at].cents() }
   }
 }
 
@@ -119,6 +116,5 @@ proof fn an_offer_has_one_price(
       charges, rival.charges, terms, room, stretches, guests, offer.with_child_discounts,
     )
     the_same_nights_are_free(charges, rival.charges, offer)
-    prove every at, charge in charges { charge.cents() == rival.charges[at].cents() }
   }
 }
