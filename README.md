@@ -46,22 +46,40 @@ terminal of at least 80 by 24.
 
 ## What's proved, and what's tested
 Proved, for every contract, party and stay for which the calculation finishes:
-- In each arrangement of a quote, every traveler is in exactly one room. Each room has an adult and is
-  within its limits, the hotel has that many such rooms, and every wish about sharing is kept.
-- No such arrangement is cheaper than the first, given what each room is billed. If one exists and the
-  dates are in season, there's a quote.
-- A guest's nightly fare is only reduced by a discount for their age whose paying adults are in their
-  own room, and is never above the full rate. Only someone alone is charged a supplement, and no offer
-  makes a room dearer.
-- The form's quote is always the one for its present party, dates and contract.
-- Adding a quote to the saved list, or deleting one, leaves the others as they were.
+- **Rooms.** In each arrangement of a quote, every traveler is in exactly one room. Each room has an
+  adult, is within its limits and is open on every night. The hotel has that many such rooms, and every
+  wish about sharing is kept.
+- **Seasons.** Each night of the stay is charged once, at the rate of a season that it falls in. A
+  contract that's been accepted has no night in two seasons.
+- **Fares.** Each guest gets the largest discount that's for that season and room and for their age and
+  place among the children, and whose paying adults are in their own room. With none, or under an offer
+  that excludes discounts, they pay the full rate. Only one child in a room is a discount's first, or its
+  second, and an accepted contract has no discount for an adult's age. Someone alone is charged that
+  season's supplement, and nobody else is charged one.
+- **Free nights.** An offer frees just as many nights as it says, and they're the cheapest in its
+  seasons. Each room takes the offer, or none, that makes it cheapest. Totals are exact to the cent.
+- **The cheapest.** No arrangement that keeps those rules costs less than the first, whichever offers
+  its rooms take. The others follow in order of price.
+- **Refusals.** If there's such an arrangement for a party of one or more, there's a quote. Otherwise the
+  reason is true: nobody, the first night with no season, no adult, the wishes, or the rooms.
+- **The form.** Its quote is always the one for its present party, dates and contract.
+- **Saved quotes.** Adding one to the list, or deleting one, leaves the others as they were. A saved
+  arrangement gets a new price just if its dates are still in season and its rooms can still be had.
+
+Checked each time that the quotes file is read: that each quote's travelers, rooms, dates, fares and
+free nights agree with each other and with its copy of the contract, and that its cheapest arrangement
+is first. It's proved that every quote the program makes passes this check. Which edits it catches is
+mostly only tested, and it doesn't notice every one, such as a whole arrangement being deleted.
 
 Only tested:
-- That a room's bill is the right amount: each night's season, which discount applies and which nights
-  are free. This and the second to fifth arrangements are compared with prices worked out by hand, and
-  on random contracts with a slow model that lists every arrangement.
-- Reading a contract, the screens and keys, that a breakdown's nights add up to its price, and the
-  comparison with a saved quote.
+- That the second to fifth arrangements are the next best, and that fewer rooms come first at one price.
+  A slow model that lists every arrangement checks these on random contracts, along with each price and
+  each reason for a refusal.
+- A saved arrangement's new price, and how the comparison reports it. The model checks these under
+  randomly changed contracts. The list of changed clauses only has examples.
+- That a breakdown shows each night at its price, and that they add up.
+- Turning the JSON of a contract or a quote into its values and back, the screens and keys, and the
+  wording. The proofs begin at the values that were read, and end before anything is drawn.
 - That the quotes file survives a crash, a failing disk and planners who save at the same time.
 
 Overflow and indexes are checked at run time where they aren't proved.
