@@ -210,6 +210,19 @@ test "deleting asks first, and leaves a quote that another planner has saved mea
   expect planner.press("s").contains("Saved as quote 4.")
 }
 
+test "deleting leaves another quote that has the same number in a replaced file" {
+  var planner = Planner()
+  expect planner.press("{add_family}s3").contains("Quote 1 under today's contract")
+  _ = Fs.files.swap_remove("quotes.json")
+  var colleague = Planner()
+  expect colleague.press("aZed\r50\rs").contains("Saved as quote 1.")
+
+  screen = planner.press("xy")
+  expect Planner().app.archive.quotes == colleague.app.archive.quotes
+  expect screen.contains("Quote 1 has been changed or removed, so nothing was deleted.")
+  expect screen.contains("Zed")
+}
+
 type Choices = List<u8> where it.size <= 40
 
 test "no keys make the screen panic, at any size" (choices: Choices, columns: u8, rows: u8) {
