@@ -1,7 +1,7 @@
 // The state of the interface, and the actions that use files.
-import ./archive { Archive }
+import ./archive { Archive, SavedQuote }
 import ./comparison
-import ./contract { Contract, Positive }
+import ./contract { Contract }
 import ./entry { StayEntry, TravelerEntry }
 import ./form { Form }
 import ./party { Position }
@@ -19,14 +19,14 @@ pub table Page | key: Char | title: Str {
 // A message that lasts until the next key.
 pub type Notice = done(Text) | failed(Text)
 
-pub type Dialog = traveler(TravelerEntry) | stay(StayEntry) | wishes(Position) | delete(Positive)
+pub type Dialog = traveler(TravelerEntry) | stay(StayEntry) | wishes(Position) | delete(SavedQuote)
 
 pub fn Dialog.title(self) -> Text {
   match self {
     :traveler(entry) => if entry.position is none { "New traveler" } else { "Traveler" }
     :stay(_) => "Travel dates"
     :wishes(_) => "Who shares a room"
-    :delete(number) => "Delete quote {number} for good?"
+    :delete(saved) => "Delete quote {saved.number} for good?"
   }
 }
 
@@ -87,13 +87,13 @@ pub fn App.save_quote(edit self, now: Moment) {
   @archive = Frozen.of(changed)
 }
 
-pub fn App.delete_quote(edit self, number: Positive) {
-  changed = @storage.change_archive((edit saved) => saved.delete(number)) catch e {
+pub fn App.delete_quote(edit self, unwanted: SavedQuote) {
+  changed = @storage.change_archive((edit saved) => saved.delete(unwanted)) catch e {
     @notice = :failed("Couldn't delete the quote. {e.message}")
     return
   }
 
-  @notice = :done("Deleted quote {number}.")
+  @notice = :done("Deleted quote {unwanted.number}.")
   @archive = Frozen.of(changed)
 }
 

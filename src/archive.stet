@@ -30,12 +30,12 @@ pub fn Archive.add(edit self, quote: Quote, now: Moment) {
   @next_number += 1
 }
 
-pub fn Archive.delete(edit self, number: Positive) {
-  claim identical(@quotes, (old @quotes).filter(saved => saved.number != number))
+pub fn Archive.delete(edit self, unwanted: SavedQuote) {
+  claim identical(@quotes, (old @quotes).filter(saved => saved != unwanted))
 
   prove every later in 0..@quotes.size {
     every at in 0..later { @quotes[at].number < @quotes[later].number }
   }
 
-  @quotes.retain(saved => saved.number != number)
+  @quotes.retain(saved => saved.number != unwanted.number)
 }

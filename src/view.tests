@@ -1,5 +1,7 @@
 // These tests press keys and read the screen, with no terminal and a fake disk.
+import random
 import system { FakeDisk }
+import ./archive { SavedQuote }
 import ./contract
 import ./fixtures
 import ./form { Outcome }
@@ -221,6 +223,43 @@ test "deleting leaves another quote that has the same number in a replaced file"
   expect Planner().app.archive.quotes == colleague.app.archive.quotes
   expect screen.contains("Quote 1 has been changed or removed, so nothing was deleted.")
   expect screen.contains("Zed")
+}
+
+// Replaces the quotes file with an earlier version, or with nothing.
+fn restore(version: List<u8>?) {
+  if version is some(contents) {
+    Fs.files["quotes.json"] = copy contents
+  } else {
+    _ = Fs.files.swap_remove("quotes.json")
+  }
+}
+
+fn quotes_on_disk() -> List<SavedQuote> { Planner().app.archive.quotes }
+
+test "whatever is done to the file meanwhile, a planner removes only the quote that they chose" (
+  seed: u64,
+) {
+  set_time_limit(120s)
+  var rng = random.new(seed), planners = [Planner(), Planner()], versions: List<List<u8>?> = [none]
+  _ = planners[0].press("aAnn\r41\r3")
+  _ = planners[1].press("aZed\r50\r3")
+  for _ in 0..20 {
+    if rng.below(3) == 0 { restore(versions[rng.below(versions.size)]) }
+    before = quotes_on_disk()
+    edit planner = planners[rng.below(2)]
+    if rng.below(2) == 0 and planner.app.archive.quotes.last() is some(newest) {
+      chosen = copy newest
+      screen = planner.press("xy")
+      expect quotes_on_disk() == before.filter(saved => saved != chosen)
+      expect screen.contains("Deleted quote") == before.has(chosen)
+    } else {
+      _ = planner.press("s")
+      after = quotes_on_disk()
+      expect after.size == before.size + 1 and after[..before.size] == before
+    }
+
+    versions.push(Fs.files.get("quotes.json"))
+  }
 }
 
 type Choices = List<u8> where it.size <= 40

@@ -1,7 +1,7 @@
 // The dialogs in which a planner fills in the form.
 import extra/term_ui as ui
 import /src/app { App, Notice }
-import /src/contract { Positive }
+import /src/archive { SavedQuote }
 import /src/entry { StayEntry, TravelerEntry }
 import /src/form { Form }
 import /src/party { Position, Sharing }
@@ -16,7 +16,7 @@ pub fn show(edit app: App) {
       :traveler(entry) => traveler_fields(edit entry, edit app.form)
       :stay(entry) => stay_fields(edit entry, edit app.form)
       :wishes(position) => wish_list(position, edit app.wish_row, edit app.form)
-      :delete(number) => confirm_deletion(number, edit app)
+      :delete(saved) => confirm_deletion(saved, edit app)
     } catch e {
       app.notice = :failed(e.message)
       false
@@ -89,8 +89,8 @@ fn wish_list(position: Position, edit selected: Size, edit form: Form) -> Bool {
   ui.is_pressed(:enter)
 }
 
-fn confirm_deletion(number: Positive, edit app: App) -> Bool {
+fn confirm_deletion(saved: SavedQuote, edit app: App) -> Bool {
   is_confirmed = ui.is_pressed(:char('y'), help: "delete")
-  if is_confirmed { app.delete_quote(number) }
+  if is_confirmed { app.delete_quote(saved) }
   ui.is_pressed(:char('n'), help: "keep") or is_confirmed
 }

@@ -63,5 +63,5 @@ pub fn show(edit app: App) {
   })
 
   if ui.is_pressed(:enter, help: "put on the form") { app.fill_form_from(saved.quote) }
-  if ui.is_pressed(:char('x'), help: "delete") { app.dialog = :delete(saved.number) }
+  if ui.is_pressed(:char('x'), help: "delete") { app.dialog = :delete(saved) }
 }
