@@ -32,4 +32,5 @@ SPEC.md is a short brief, so these were decided without the owner.
 - A quotes file that can't be read is never replaced: the program doesn't start, or the save fails and says so.
 - A saved quote isn't priced again when it's read. Who got a discount, which nights were free and which arrangements were best are taken as saved.
 - Saving keeps all of the quote's arrangements. Quotes that another run has saved appear at the next save, deletion or start. A form that wasn't saved is lost on quitting.
+- Deleting removes a quote only if the file still has it just as it was shown. Otherwise the planner is told, and the list shows what the file has now.
 - No difference is worked out between prices in different currencies.

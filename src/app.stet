@@ -77,7 +77,7 @@ pub fn App.save_quote(edit self, now: Moment) {
     return
   }
 
-  changed = @storage.change_archive((edit saved) => saved.add(quoted, now)) catch e {
+  (changed, _) = @storage.change_archive((edit saved) => saved.add(quoted, now)) catch e {
     @notice = :failed("Couldn't save the quote. {e.message}")
     return
   }
@@ -88,12 +88,17 @@ pub fn App.save_quote(edit self, now: Moment) {
 }
 
 pub fn App.delete_quote(edit self, unwanted: SavedQuote) {
-  changed = @storage.change_archive((edit saved) => saved.delete(unwanted)) catch e {
+  (changed, was_there) = @storage.change_archive((edit saved) => saved.delete(unwanted)) catch e {
     @notice = :failed("Couldn't delete the quote. {e.message}")
     return
   }
 
-  @notice = :done("Deleted quote {unwanted.number}.")
+  @notice = if was_there {
+    :done("Deleted quote {unwanted.number}.")
+  } else {
+    :failed("Quote {unwanted.number} has been changed or removed, so nothing was deleted.")
+  }
+
   @archive = Frozen.of(changed)
 }
 

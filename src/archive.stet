@@ -6,7 +6,7 @@ import ./quote { Quote }
 pub data SavedQuote { number: Positive, saved_at: Moment, quote: Quote }
 
 pub type Archive { pub readonly quotes: List<SavedQuote>, next_number: Positive }
-  // A number is never used again, so deleting by one can't hit a quote that another run has saved.
+  // Within one file, a number is never used again.
   claim every saved in @quotes { saved.number < @next_number }
   claim every at in 1..@quotes.size { @quotes[at - 1].number < @quotes[at].number }
 
@@ -30,12 +30,17 @@ pub fn Archive.add(edit self, quote: Quote, now: Moment) {
   @next_number += 1
 }
 
-pub fn Archive.delete(edit self, unwanted: SavedQuote) {
+// Returns whether it was there. Its number isn't enough to go by, since the file may have been
+// replaced by one that has another quote under that number.
+pub fn Archive.delete(edit self, unwanted: SavedQuote) -> Bool {
+  claim result == (old @quotes).has(unwanted)
   claim identical(@quotes, (old @quotes).filter(saved => saved != unwanted))
 
   prove every later in 0..@quotes.size {
     every at in 0..later { @quotes[at].number < @quotes[later].number }
   }
 
-  @quotes.retain(saved => saved.number != unwanted.number)
+  was_there = @quotes.has(unwanted)
+  @quotes.retain(saved => saved != unwanted)
+  was_there
 }

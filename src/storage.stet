@@ -49,15 +49,16 @@ pub fn Storage.read_archive(self) -> Archive {
   @decode_archive(contents)
 }
 
-// Changes what the file holds now, which may include other runs' quotes, and returns the result.
-pub fn Storage.change_archive(
+// Changes what the file holds now, which may include other runs' quotes. Returns the changed
+// archive, and what `change` returned.
+pub fn Storage.change_archive<T>(
   self,
-  change: readonly fn(edit Archive) fails NoNumbersLeft,
-) -> Archive {
-  var archive = Archive.new()
+  change: readonly fn(edit Archive) -> T fails NoNumbersLeft,
+) -> (Archive, T) {
+  var archive = Archive.new(), answer: T? = none
   io.update(@quotes_file, wait: wait_for_turn, contents => {
     archive = if contents is some(bytes) { @decode_archive(bytes) } else { Archive.new() }
-    change(edit archive) catch _ {
+    answer = change(edit archive) catch _ {
       fail StorageError { message: "{@quotes_file.display()} has no quote numbers left" }
     }
 
@@ -66,5 +67,5 @@ pub fn Storage.change_archive(
     fail StorageError { message: "{e.unquoted()}" }
   }
 
-  archive
+  (archive, answer else panic("an update that succeeds has made its change"))
 }

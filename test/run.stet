@@ -49,6 +49,7 @@ fn compare_across_runs() {
     desk.press("s", "Saved as quote 1.")
     io.save("hotel.json", sample.replace("52", "55"))
     desk.press("r", "660.00")
+    desk.press("s3xy", "Deleted quote 2.")
   })
 
   with_program((edit desk) => desk.press("3", "660.00 EUR, up 36.00"))
