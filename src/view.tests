@@ -137,6 +137,13 @@ test "a table that's too wide scrolls sideways" {
   expect planner.press(right.repeat(3)).contains("48.00 48.00")
 }
 
+test "a table that fits stays as it is when Right is pressed" {
+  var planner = Planner()
+  screen = planner.press("{add_family}2")
+  expect screen.contains("Thu 2027-04-01 Low 104.00 52.00 52.00 0.00")
+  expect planner.press(right.repeat(each(5, 12))) == screen
+}
+
 test "a saved quote is the same in the next run, whatever has happened to the contract" {
   var planner = Planner()
   expect planner.press("s").contains("There's no quote to save.")
