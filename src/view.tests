@@ -9,6 +9,7 @@ import ./storage { Storage }
 
 const down = "\x1b[B"
 const right = "\x1b[C"
+const left = "\x1b[D"
 const end = "\x1b[F"
 const escape = "\x1b"
 const clear = "\x15"
@@ -142,6 +143,33 @@ test "a table that fits stays as it is when Right is pressed" {
   screen = planner.press("{add_family}2")
   expect screen.contains("Thu 2027-04-01 Low 104.00 52.00 52.00 0.00")
   expect planner.press(right.repeat(each(5, 12))) == screen
+}
+
+type NameLength = Int where 1 <= it <= 40
+type Columns = Int where 80 <= it <= 120
+
+test "however far a table is scrolled, each amount is whole or is marked as cut" (
+  lengths: [NameLength; 3],
+  columns: Columns,
+  is_saved: Bool,
+) {
+  set_time_limit(120s)
+  var planner = Planner()
+  planner.session.resize((columns, 24))
+  for at, (letter, age) in [("A", 41), ("B", 39), ("C", 11)] {
+    _ = planner.press("a{letter.repeat(lengths[at])}\r{age}\r")
+  }
+
+  first = planner.press(if is_saved { "s3\t{end}" } else { "2" })
+  for _ in 0..20 {
+    for amount in planner.press(right).words().filter(word => word.ends_with(".00")) {
+      expect amount is "104.00" | "52.00" | "0.00" | "624.00" or amount.starts_with("…")
+    }
+  }
+
+  // It stops at the last column, which is the child's, and comes all the way back.
+  expect planner.press("").contains(" 0.00 ")
+  expect planner.press(left.repeat(20)) == first
 }
 
 test "a saved quote is the same in the next run, whatever has happened to the contract" {
