@@ -2,10 +2,11 @@
 import bytes { Bytes }
 import extra/term_ui as ui
 import extra/tui { Style }
-import /src/report { Report, Tone }
+import /src/report { Line, Report, Tone }
 import ./styles
 
 const sideways_step = 8
+const scrollbar_width = 1
 
 type Sideways { columns: Size = 0 }
 Sideways is Bytes
@@ -26,18 +27,24 @@ pub fn show(name: Str, report: Report) {
     Sideways {},
     bytes.try_decode<Sideways>,
     bytes.encode_to<Sideways>,
-    (edit state) => {
-      ui.scroll_list("lines", report.line_count(), at => {
-        line = report.line(at)
-        if line.is_table_row {
-          ui.label(line.text, style: style_of(line.tone), first_column: state.columns)
-        } else {
-          ui.text(line.text, style: style_of(line.tone))
-        }
-      })
-
-      if ui.is_pressed(:right) { state.columns += sideways_step }
-      if state.columns >= sideways_step and ui.is_pressed(:left) { state.columns -= sideways_step }
-    },
+    (edit state) => ui.with_size((width, _) => {
+      furthest = max(report.table_width() - (width - scrollbar_width), 0)
+      hidden = min(state.columns, furthest)
+      ui.scroll_list("lines", report.line_count(), at => show_line(report.line(at), hidden))
+      if ui.is_pressed(:right) { state.columns = min(hidden + sideways_step, furthest) }
+      if ui.is_pressed(:left) { state.columns = max(hidden - sideways_step, 0) }
+    }),
   )
+}
+
+// A table's row that has columns hidden on its left begins with an ellipsis, since what's left of
+// 52.00 would otherwise pass for 2.00.
+fn show_line(line: Line, hidden: Size) {
+  style = style_of(line.tone)
+  if not line.is_table_row { return ui.text(line.text, style: style) }
+  if hidden == 0 { return ui.label(line.text, style: style) }
+  ui.row(() => {
+    ui.label("…", style: style, width: :fixed(1))
+    ui.label(line.text, style: style, width: :fill, first_column: hidden + 1)
+  })
 }
