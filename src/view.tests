@@ -211,6 +211,20 @@ test "a file with a fare missing from a quote is refused, and never replaced" {
   expect Fs.files["quotes.json"] == damaged
 }
 
+test "a quote that can't be read is named by its number, and not by its place in the file" {
+  var planner = Planner()
+  expect planner.press("{add_family}ss>s3{end}xyxy").contains("Deleted quote 2.")
+  Fs.files["quotes.json"] = Fs.files["quotes.json"].replace("2027-04-09", "2027-04-31")
+  message = {
+    _ = Planner()
+    "accepted"
+  } catch e {
+    e.message
+  }
+
+  expect message.starts_with("quotes.json: quote 3 can't be read: quote.stay.departure: ")
+}
+
 test "a save is refused if the file has used its last quote number" {
   full = fixtures.saved_file.replace(`"next_number":2`, `"next_number":9223372036854775807`)
   Fs.files["quotes.json"] = copy full.bytes
