@@ -1,3 +1,4 @@
+import random
 import sim
 import system { FakeDisk }
 import tasks
@@ -33,4 +34,31 @@ test "a crash, a failing disk or a power cut loses no quote that was saved" {
   Disk.restart(Sim.below(9))
   expect saved_stays().first() == 1
   if is_saved { expect saved_stays().has(2) }
+}
+
+test "if a damaged quote is still JSON, the refusal gives that quote's number" (seed: u64) {
+  set_time_limit(120s)
+  var rng = random.new(seed), archive = Archive.new()
+  quoted = Quote(Contract.sample(), party_aged([40, 9]), stay_from("2027-05-25", 7))
+  for _ in 0..5 { archive.add(quoted, Moment.epoch()) }
+  for _ in 0..3 {
+    _ = archive.delete(copy archive.quotes[rng.below(archive.quotes.size)])
+  }
+
+  file = json.encode(archive)
+  doc = json.parse(file)
+  for at, saved in archive.quotes {
+    node = doc.at("quotes").item(at)
+    (entry, quote_size) = (node.json(), node.at("quote").json().size)
+    start = (file.find_bytes(entry) else panic("it was saved")) + entry.size - 1 - quote_size
+    for _ in 0..5 {
+      var damaged = copy file.bytes
+      damaged[start + rng.below(quote_size)] = "09x-"[rng.below(4)]
+      _ = json.parse(damaged) catch _ { continue }
+      _ = files().decode_archive(damaged) catch e {
+        expect e.message.contains(": quote {saved.number} ") and not e.message.contains("quotes[")
+        continue
+      }
+    }
+  }
 }
