@@ -7,7 +7,7 @@ SPEC.md is a short brief, so these were decided without the owner.
 - **Which nights does an offer make free when the seasons change?** The room's cheapest ones, among those that the offer counts.
 - **Who is the "first child"?** The eldest in that room whose age is in the discount's range.
 - **How does a contract change?** It's a JSON file, which the planner edits elsewhere and reloads. The program never writes it.
-- **What if one saved quote has been damaged?** The whole file is refused, as any other that can't be read is, and the message gives the quote's number. The planner has to mend or remove that quote by hand.
+- **What if one saved quote has been damaged?** The whole file is refused, as any other that can't be read is, and the message gives the quote's number, unless the JSON itself or the numbering is broken. The planner has to mend or remove that quote by hand.
 
 ## Rules that must always hold
 1. Every traveler has exactly one bed: each is in one room, no room is over its limits, and no more rooms are used than the hotel has.
