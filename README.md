@@ -63,13 +63,15 @@ Proved, for every contract, party and stay for which the calculation finishes:
 - **Refusals.** If there's such an arrangement for a party of one or more, there's a quote. Otherwise the
   reason is true: nobody, the first night with no season, no adult, the wishes, or the rooms.
 - **The form.** Its quote is always the one for its present party, dates and contract.
-- **Saved quotes.** Adding one to the list, or deleting one, leaves the others as they were. A saved
-  arrangement gets a new price just if its dates are still in season and its rooms can still be had.
+- **Saved quotes.** Adding one to the list leaves the others as they were. Deleting one removes just
+  that quote, and never a different one with its number. A saved arrangement gets a new price just if
+  its dates are still in season and its rooms can still be had.
 
-Checked each time that the quotes file is read: that each quote's travelers, rooms, dates, fares and
-free nights agree with each other and with its copy of the contract, and that its cheapest arrangement
-is first. It's proved that every quote the program makes passes this check. Which edits it catches is
-mostly only tested, and it doesn't notice every one, such as a whole arrangement being deleted.
+Checked each time that the quotes file is read: that each quote's travelers, rooms and dates agree, that
+its rates, discounts and number of free nights come from its copy of the contract, and that its
+arrangements are in order of price. It's proved that every quote the program makes passes this check.
+Which edits it catches is mostly only tested. It doesn't notice a deleted arrangement, or a discount
+that's been given to someone who didn't earn it, even an adult.
 
 Only tested:
 - That the second to fifth arrangements are the next best, and that fewer rooms come first at one price.
@@ -77,6 +79,7 @@ Only tested:
   each reason for a refusal.
 - A saved arrangement's new price, and how the comparison reports it. The model checks these under
   randomly changed contracts. The list of changed clauses only has examples.
+- That a wish is recorded as it was entered, and stays with the same people when someone is removed.
 - That a breakdown shows each night at its price, and that they add up.
 - Turning the JSON of a contract or a quote into its values and back, the screens and keys, and the
   wording. The proofs begin at the values that were read, and end before anything is drawn.
