@@ -1,8 +1,9 @@
 // These tests press keys and read the screen, with no terminal and a fake disk.
+import json
 import random
 import system { FakeDisk }
 import ./archive { SavedQuote }
-import ./contract
+import ./contract { Contract }
 import ./fixtures
 import ./form { Outcome }
 import ./storage { Storage }
@@ -248,6 +249,73 @@ test "a saved quote is compared with the contract as soon as that's reloaded" {
 
   var next_run = Planner()
   expect next_run.press("3\r").contains("Triple: Ann, Bob, Cy (11) 660.00")
+}
+
+// The sample under another name, with 20 added to each rate.
+fn alpenblick() -> Contract {
+  var terms = Contract.sample()
+  terms.hotel = "Hotel Alpenblick"
+  for edit room in terms.rooms {
+    for _, edit rate in room.rates { rate.per_person += 20 }
+  }
+
+  terms
+}
+
+fn start_on(terms: Contract) -> Planner {
+  Fs.files["hotel.json"] = json.encode(terms).into_bytes()
+  Planner()
+}
+
+const two_hotels = "This quote is for Hotel Miramar. The open contract is for Hotel Alpenblick."
+
+test "another hotel's price isn't called a rise" {
+  var at_miramar = Planner()
+  _ = at_miramar.press("{add_family}s")
+  var planner = start_on(alpenblick())
+  screen = planner.press("aDee\r41\raEli\r39\rs3")
+  expect screen.contains("Now: 816.00 EUR, unchanged") and not screen.contains("This quote is for")
+  expect planner.press(down)
+    .contains(each(two_hotels, "Saved: 624.00 EUR", "Now: 864.00 EUR, at another hotel"))
+  planner.session.resize((80, 60))
+  expect planner.press("").contains("1. Saved 624.00, now 864.00, at another hotel")
+}
+
+test "a room that another hotel doesn't have isn't said to be no longer possible" {
+  var at_miramar = Planner(), terms = alpenblick()
+  _ = at_miramar.press("{add_family}s")
+  terms.rooms[2].available = 0
+  var planner = start_on(terms)
+  planner.session.resize((80, 60))
+  expect planner.press("3").contains(
+    each(
+      "Now: 948.00 EUR, at another hotel",
+      "Family: Ann, Bob, Cy (11)",
+      "1. Saved 624.00, not possible at this hotel",
+    )
+  )
+}
+
+test "a renamed hotel is another hotel, whatever its currency" {
+  var planner = Planner()
+  _ = planner.press("{add_family}s3")
+  amend_contract("Miramar", "Alpenblick")
+  expect planner.press("r").contains("Now: 624.00 EUR, at another hotel")
+  amend_contract("EUR", "CHF")
+  expect planner.press("r").contains("Now: 624.00 CHF, at another hotel")
+  amend_contract("Alpenblick", "Miramar")
+  screen = planner.press("r")
+  expect screen.contains("Now: 624.00 CHF, in another currency")
+  expect not screen.contains("This quote is for")
+}
+
+test "an earlier version's quote is still compared with its own hotel's changed contract" {
+  Fs.files["quotes.json"] = copy fixtures.saved_file.bytes
+  amend_contract("52", "55")
+  var planner = Planner()
+  screen = planner.press("3")
+  expect screen.contains("Saved: 624.00 EUR") and screen.contains("Now: 660.00 EUR, up 36.00")
+  expect not screen.contains("This quote is for")
 }
 
 test "deleting asks first, and leaves a quote that another planner has saved meanwhile" {
