@@ -47,12 +47,30 @@ pub fn reprice(saved: Quote, arrangement: Arrangement, terms: Contract) -> Money
   total
 }
 
-// Prices in different currencies aren't subtracted.
-fn change(before: Money, after: Money, is_same_currency: Bool) -> (Text, Tone) {
-  if not is_same_currency { return ("in another currency", :plain) }
-  if after > before { return ("up {money.format(after - before)}", :bad) }
-  if after < before { return ("down {money.format(before - after)}", :good) }
-  ("unchanged", :plain)
+// How today's price stands to a saved one.
+type Change = up(Money) | down(Money) | unchanged | other_currency
+
+fn change(saved_terms: Contract, before: Money, terms: Contract, after: Money) -> Change {
+  // A price is called up, down or unchanged just if it's for the same hotel, in the same currency.
+  claim (result is :up(_) | :down(_) | :unchanged)
+    == (saved_terms.hotel == terms.hotel and saved_terms.currency == terms.currency)
+  claim if result is :up(rise) { rise > 0 and after == before + rise }
+  claim if result is :down(fall) { fall > 0 and after == before - fall }
+  claim if result is :unchanged { after == before }
+
+  if saved_terms.currency != terms.currency { return :other_currency }
+  if after > before { return :up(after - before) }
+  if after < before { return :down(before - after) }
+  :unchanged
+}
+
+fn Change.describe(self) -> (Text, Tone) {
+  match self {
+    :up(rise) => ("up {money.format(rise)}", :bad)
+    :down(fall) => ("down {money.format(fall)}", :good)
+    :unchanged => ("unchanged", :plain)
+    :other_currency => ("in another currency", :plain)
+  }
 }
 
 fn add_rooms(edit report: Report, arrangement: Arrangement, terms: Contract) {
@@ -70,7 +88,7 @@ fn add_cheapest(edit report: Report, saved: Quote, terms: Contract) {
   }
 
   (text, tone) =
-    change(saved.lowest_price(), today.lowest_price(), saved.terms.currency == terms.currency)
+    change(saved.terms, saved.lowest_price(), terms, today.lowest_price()).describe()
   report.add("Now:   {money.format(today.lowest_price())} {terms.currency}, {text}", tone)
   add_rooms(edit report, today.arrangements[0], terms)
 }
@@ -94,7 +112,7 @@ fn add_repriced(edit report: Report, saved: Quote, terms: Contract) {
   for at, arrangement in saved.arrangements {
     was = "{at + 1}. Saved {money.format(arrangement.total())}"
     if reprice(saved, arrangement, terms) is some(price) {
-      (text, tone) = change(arrangement.total(), price, saved.terms.currency == terms.currency)
+      (text, tone) = change(saved.terms, arrangement.total(), terms, price).describe()
       report.add("{was}, now {money.format(price)}, {text}", tone)
     } else {
       report.add("{was}, no longer possible", :bad)
