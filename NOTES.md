@@ -9,7 +9,6 @@ SPEC.md is a short brief, so these were decided without the owner.
 - **How does a contract change?** It's a JSON file, which the planner edits elsewhere and reloads. The program never writes it.
 - **What if one saved quote has been damaged?** The whole file is refused, as any other that can't be read is, and the message gives the quote's number, unless the JSON itself or the numbering is broken. The planner has to mend or remove that quote by hand, in a file that's one long line. The alternative is to show the sound quotes and set the damaged one aside.
 - **Should a saved quote be priced again when it's read?** It isn't, so that a later change to the rules can't lock out old quotes. Who got a discount, which nights were free and which arrangements were best are taken as saved. So a hand edit that gives an adult the infant's discount, or deletes the cheapest arrangement, is shown as a price that has moved under an unchanged contract. The alternative is to price it again and show a warning.
-- **Should a quote for one hotel be compared with another hotel's contract?** It is, if they share a quotes file, as they do by default. The price is shown as up or down, and the hotel's name is listed among the changes. The alternative is to show only the open hotel's quotes, which would hide them when a hotel is renamed.
 - **Should the program ask before it drops a form that wasn't saved?** It doesn't, either on quitting or when Enter puts a saved quote on the form.
 
 ## Rules that must always hold
@@ -21,6 +20,7 @@ SPEC.md is a short brief, so these were decided without the owner.
 6. The nights in a breakdown add up to the price quoted, and no discount or offer makes a room dearer.
 7. A saved quote keeps its prices whatever happens to the contract, and is only lost if a planner deletes it.
 8. A saved quote is only shown if its travelers, rooms and dates agree, and its rates, discounts and offers are in its own copy of the contract.
+9. A price is only called up, down or unchanged against a quote for the same hotel, in the same currency.
 
 ## Other rules that a planner would notice
 - Everyone keeps one room for the whole stay, and their age on arrival holds throughout.
@@ -36,4 +36,5 @@ SPEC.md is a short brief, so these were decided without the owner.
 - Saving keeps all of the quote's arrangements. Quotes that another run has saved appear at the next save, deletion or start.
 - Deleting removes a quote only if the file still has it just as it was shown. Otherwise the planner is told, and the list shows what the file has now.
 - A table scrolls sideways only as far as its last column, and an ellipsis marks each side that's cut.
-- No difference is worked out between prices in different currencies.
+- Beside a saved price, today's reads "at another hotel" if the hotels differ, and otherwise "in another currency" if the currencies do. Neither has a difference or a color.
+- A saved arrangement that the open contract doesn't allow is "no longer possible", or "not possible at this hotel" if it was saved for another. Both are red, as is having no quote at all.

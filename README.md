@@ -11,6 +11,10 @@ change the contract, and it shows what the change did.
 Quotes are kept in quotes.json, or in the file that `--quotes FILE` names. It's laid out for a
 terminal of at least 80 by 24.
 
+Several hotels can share a quotes file. A quote for another hotel is shown beside the open contract's
+price, which is marked "at another hotel" and is never called up, down or unchanged. Hotels are told
+apart only by their exact names, so a hotel that's been renamed counts as another.
+
 ## A first quote
 1. Start it on a copy of contracts/miramar.json. Press `a`, type a name, Enter, an age and Enter. Add
    travelers of 41, 39 and 11. The cheapest arrangement is a triple room at 624.00.
@@ -66,6 +70,8 @@ Proved, for every contract, party and stay for which the calculation finishes:
 - **Saved quotes.** Adding one to the list leaves the others as they were. Deleting one removes just
   that quote, and never a different one with its number. A saved arrangement gets a new price just if
   its dates are still in season and its rooms can still be had.
+- **Rises and falls.** A price counts as up, down or unchanged just if the two contracts have the same
+  hotel and currency, and then by the exact difference. Putting that on the page is only tested.
 
 Checked each time that the quotes file is read: that each quote's travelers, rooms and dates agree, that
 its rates, discounts and number of free nights come from its copy of the contract, and that its
@@ -78,7 +84,7 @@ Only tested:
   A slow model that lists every arrangement checks these on random contracts, along with each price and
   each reason for a refusal.
 - A saved arrangement's new price, and how the comparison reports it. The model checks these under
-  randomly changed contracts. The list of changed clauses only has examples.
+  randomly changed contracts, hotels and currencies. The list of changed clauses only has examples.
 - That a wish is recorded as it was entered, and stays with the same people when someone is removed.
 - That a breakdown shows each night at its price, and that they add up.
 - Turning the JSON of a contract or a quote into its values and back, the screens and keys, and the

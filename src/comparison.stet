@@ -47,17 +47,24 @@ pub fn reprice(saved: Quote, arrangement: Arrangement, terms: Contract) -> Money
   total
 }
 
+// A contract has nothing but its name to say which hotel it's for.
+fn is_same_hotel(saved_terms: Contract, terms: Contract) -> Bool {
+  saved_terms.hotel == terms.hotel
+}
+
 // How today's price stands to a saved one.
-type Change = up(Money) | down(Money) | unchanged | other_currency
+type Change = up(Money) | down(Money) | unchanged | other_hotel | other_currency
 
 fn change(saved_terms: Contract, before: Money, terms: Contract, after: Money) -> Change {
   // A price is called up, down or unchanged just if it's for the same hotel, in the same currency.
   claim (result is :up(_) | :down(_) | :unchanged)
     == (saved_terms.hotel == terms.hotel and saved_terms.currency == terms.currency)
+  claim (result is :other_hotel) == (saved_terms.hotel != terms.hotel)
   claim if result is :up(rise) { rise > 0 and after == before + rise }
   claim if result is :down(fall) { fall > 0 and after == before - fall }
   claim if result is :unchanged { after == before }
 
+  if not is_same_hotel(saved_terms, terms) { return :other_hotel }
   if saved_terms.currency != terms.currency { return :other_currency }
   if after > before { return :up(after - before) }
   if after < before { return :down(before - after) }
@@ -69,6 +76,7 @@ fn Change.describe(self) -> (Text, Tone) {
     :up(rise) => ("up {money.format(rise)}", :bad)
     :down(fall) => ("down {money.format(fall)}", :good)
     :unchanged => ("unchanged", :plain)
+    :other_hotel => ("at another hotel", :plain)
     :other_currency => ("in another currency", :plain)
   }
 }
@@ -87,8 +95,7 @@ fn add_cheapest(edit report: Report, saved: Quote, terms: Contract) {
     return report.add("Now: no quote. {wording.refusal(reason, terms)}", :bad)
   }
 
-  (text, tone) =
-    change(saved.terms, saved.lowest_price(), terms, today.lowest_price()).describe()
+  (text, tone) = change(saved.terms, saved.lowest_price(), terms, today.lowest_price()).describe()
   report.add("Now:   {money.format(today.lowest_price())} {terms.currency}, {text}", tone)
   add_rooms(edit report, today.arrangements[0], terms)
 }
@@ -114,8 +121,10 @@ fn add_repriced(edit report: Report, saved: Quote, terms: Contract) {
     if reprice(saved, arrangement, terms) is some(price) {
       (text, tone) = change(saved.terms, arrangement.total(), terms, price).describe()
       report.add("{was}, now {money.format(price)}, {text}", tone)
-    } else {
+    } else if is_same_hotel(saved.terms, terms) {
       report.add("{was}, no longer possible", :bad)
+    } else {
+      report.add("{was}, not possible at this hotel", :bad)
     }
 
     add_rooms(edit report, arrangement, saved.terms)
@@ -124,6 +133,11 @@ fn add_repriced(edit report: Report, saved: Quote, terms: Contract) {
 
 pub fn compare(saved: Quote, terms: Contract) -> Report {
   var report = Report.new()
+  if not is_same_hotel(saved.terms, terms) {
+    report.add("This quote is for {saved.terms.hotel}. The open contract is for {terms.hotel}.")
+    report.add("")
+  }
+
   add_cheapest(edit report, saved, terms)
   report.add("")
   add_contract_changes(edit report, saved.terms, terms)
