@@ -35,6 +35,7 @@ SPEC.md is a short brief, so these were decided without the owner.
 - A quotes file that can't be read is never replaced: the program doesn't start, or the save fails and says so.
 - Saving keeps all of the quote's arrangements. Quotes that another run has saved appear at the next save, deletion or start.
 - Deleting removes a quote only if the file still has it just as it was shown. Otherwise the planner is told, and the list shows what the file has now.
+- Each row of the Saved list names its hotel. If a row is too wide, its party and hotel are cut with an ellipsis, and in the last resort the time that it was saved. The number, arrival, nights and price stay whole.
 - A table scrolls sideways only as far as its last column, and an ellipsis marks each side that's cut.
 - Beside a saved price, today's reads "at another hotel" if the hotels differ, and otherwise "in another currency" if the currencies do. Neither has a difference or a color.
 - A saved arrangement that the open contract doesn't allow is "no longer possible", or "not possible at this hotel" if it was saved for another. Both are red, as is having no quote at all.

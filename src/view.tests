@@ -2,10 +2,12 @@
 import json
 import random
 import system { FakeDisk }
-import ./archive { SavedQuote }
-import ./contract { Contract }
+import ./archive { Archive, SavedQuote }
+import ./contract { Contract, Rate, RoomType, Season }
 import ./fixtures
 import ./form { Outcome }
+import ./money
+import ./quote { Quote }
 import ./storage { Storage }
 
 const down = "\x1b[B"
@@ -316,6 +318,71 @@ test "an earlier version's quote is still compared with its own hotel's changed 
   screen = planner.press("3")
   expect screen.contains("Saved: 624.00 EUR") and screen.contains("Now: 660.00 EUR, up 36.00")
   expect not screen.contains("This quote is for")
+}
+
+test "the list names each quote's hotel" {
+  var at_miramar = Planner()
+  _ = at_miramar.press("{add_family}s")
+  var planner = start_on(alpenblick())
+  lines = planner.press("aDee\r41\raEli\r39\rs3").lines().map(line => Text(line))
+  expect lines[2] == "│ No. Saved (UTC) Hotel Party Arrival Nights Price │"
+  expect lines[3].starts_with("│ 2 ")
+    and lines[3].ends_with(" Hotel Alpenblick Dee, Eli 2027-04-01 7 816.00 │")
+  expect lines[4].starts_with("│ 1 ")
+    and lines[4].ends_with(" Hotel Miramar Ann, Bob, Cy 2027-04-01 7 624.00 │")
+}
+
+test "the list keeps the focus as it grows and shrinks" {
+  var planner = Planner()
+  expect planner.press("{add_family}s3ss{down}").contains("Quote 2 under today's contract")
+  expect planner.press("{end}xy").contains("Quote 2 under today's contract")
+  expect planner.press("\x1b[A").contains("Quote 3 under today's contract")
+}
+
+// A quote whose cells are of any width, up to the largest price for the longest stay.
+fn quote_of_any_width(edit rng: random.Rng) -> Quote {
+  season = Season {
+    name: "All",
+    first_night: fixtures.date("0001-01-01"),
+    last_night: fixtures.date("9999-12-31"),
+  }
+
+  rate = Rate { per_person: money.Money(10.pow(rng.below(10))) }
+  terms = Contract {
+    hotel: "H{["o", "山"][rng.below(2)].repeat(rng.below(40))}",
+    currency: "EUR",
+    adult_age: 18,
+    seasons: [season],
+    rooms: [RoomType { name: "Hall", available: 1, beds: 8, rates: Map.of_pairs([("All", rate)]) }],
+  }
+
+  party = fixtures.party_aged(List.filled(1 + rng.below(8), 40))
+  Quote(terms, party, fixtures.stay_from("0001-01-01", [1, 14, 365, 3_652_058][rng.below(4)]))
+}
+
+fn is_whole_or_marked(shown: Str, whole: Str) -> Bool {
+  shown == whole or (shown.strip_suffix("…") is some(start) and whole.starts_with(start))
+}
+
+test "in the list, the number, arrival, nights and price are never cut" (seed: u64) {
+  set_time_limit(120s)
+  var rng = random.new(seed)
+  first_number = [1, 998, Int.max_value() - 6][rng.below(3)]
+  var archive = json.decode_saved<Archive>("\{\"quotes\":[],\"next_number\":{first_number}}")
+  for _ in 0..6 { archive.add(quote_of_any_width(edit rng), Moment.epoch()) }
+  Fs.files["quotes.json"] = json.encode(archive).into_bytes()
+
+  var planner = Planner()
+  for keys in ["3", down, down, down, down, down] {
+    rows = planner.press(keys).lines()[3..7].map(line => line.replace("┃", ""))
+    for row in rows {
+      cells = row.words().list()
+      saved = archive.quotes.first_where(each => "{each.number}" == cells[1]) else panic("it's cut")
+      (stay, price) = (saved.quote.stay, money.format(saved.quote.lowest_price()))
+      expect row.ends_with(" {stay.arrival} {stay.nights()} {price} │")
+      expect cells.any(cell => cell != "…" and is_whole_or_marked(cell, saved.quote.terms.hotel))
+    }
+  }
 }
 
 test "deleting asks first, and leaves a quote that another planner has saved meanwhile" {
