@@ -1,7 +1,7 @@
 import json
 import ./archive { Archive }
 import ./comparison
-import ./fixtures { report_lines, saved_file }
+import ./fixtures { report_lines, saved_file, saved_ties }
 
 fn read_quote(file: Str) -> Quote { json.decode_saved<Archive>(file).quotes[0].quote }
 
@@ -36,6 +36,12 @@ test flaw_after {
   `,"offer":"7 for 6"`, ""                               => :prices
   `"offer":"7 for 6"`, `"offer":"8 for 7"`               => :prices
   `"pay":6`, `"pay":6,"seasons":["High"]`                => :prices
+}
+
+test "an earlier version's quote is accepted at its prices, however it broke its ties" {
+  saved = read_quote(saved_ties)
+  expect flaw_in(saved) is none
+  expect saved.arrangements.map(each => each.total()) == [0, 1050.24]
 }
 
 test "a quote's cheapest arrangement has to come first" {

@@ -8,6 +8,10 @@ import ./stay { Stay }
 // What the first version of the program saved for travelers of 41, 39 and 11, under the sample.
 pub const saved_file: Str = embed "golden/quotes.json"
 
+// What was saved, before quotes were priced again on reading, under a contract that leaves choices
+// between equals: two discounts, two offers, an offer and none, twins, and nights at one price.
+pub const saved_ties: Str = embed "golden/ties.json"
+
 const names = ["Ann", "Bob", "Cy", "Di", "Ed", "Flo", "Gus", "Hal"]
 
 // Names the travelers Ann, Bob, Cy and so on.
