@@ -51,3 +51,45 @@ test "--quotes chooses where quotes are saved" {
   Stdin.after(1s, "a\r30\rsq")
   expect main() == 0 and Fs.files.keys() == ["summer.json"]
 }
+
+// Saves a quote with these keys, and changes the first place in the file that has `part`. Then the
+// program has to refuse to start.
+fn check_edit_is_refused(keys: Str, part: Str, replacement: Str) {
+  run_as_written()
+  Stdin.after(1s, "{keys}sq")
+  expect main() == 0
+  (before, after) = Fs.files["quotes.json"].cut_bytes(part)
+  edited = concat([before, replacement, after else panic("the quote doesn't have that part")])
+  Fs.files["quotes.json"] = copy edited
+
+  Stdin.after(1s, "q")
+  expect main() == 2 and Fs.files["quotes.json"] == edited
+  expect Log.lines.size == 1
+    and Log.lines[0].starts_with("holiday-quote: quotes.json is damaged: quote 1 ")
+}
+
+const add_family = "aAnn\r41\raBob\r39\raCy\r11\r"
+
+fn week_from(arrival: Str) -> Text { "d\x15{arrival}\r\x157\r" }
+
+test "it doesn't start with a quote that gives an adult the infant's discount" {
+  check_edit_is_refused(add_family, `{"price":52.00}`, `{"price":0.00,"discount":"Infant"}`)
+}
+
+test "it doesn't start with a quote that gives a discount without its two paying adults" {
+  check_edit_is_refused(
+    "aAnn\r41\raCy\r11\r" + week_from("2027-07-17"),
+    `{"price":92.00}]`,
+    `{"price":46.00,"discount":"First child"}]`,
+  )
+}
+
+test "it doesn't start with a quote whose free night has been moved to a dearer season" {
+  high_nights = `{"stretch":{"season":"High","first_night":"2027-07-10","nights":2},"fares":[`
+    + `{"price":99.00},{"price":99.00},{"price":49.50,"discount":"First child"}],"supplement":0.00`
+  check_edit_is_refused(
+    add_family + week_from("2027-07-05"),
+    "\"free_nights\":1},{high_nights},\"free_nights\":0",
+    "\"free_nights\":0},{high_nights},\"free_nights\":1",
+  )
+}
