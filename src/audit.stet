@@ -61,6 +61,15 @@ fn has_contract_prices(bill: Bill, room: RoomType, terms: Contract) -> Bool {
   terms.free_night_offers.any(offer => offer.name == name and bill.has_free_nights_of(offer))
 }
 
+// Each guest has the discount that they earn, the right nights are free, and no other offer would
+// make the room cheaper.
+spec fn has_due_bill(saved: Quote, stretches: [Stretch], booking: Booking) -> Bool {
+  guests = saved.party.members(booking.group)
+  saved.terms.rooms.get(booking.room_type) is some(room)
+    and booking.bill.is_by_contract(saved.terms, room, stretches, guests)
+    and billing.no_bill_is_under(booking.bill.cents(), saved.terms, room, stretches, guests)
+}
+
 fn flaw_in_booking(
   saved: Quote,
   stretches: [Stretch],
@@ -92,6 +101,14 @@ pub fn flaw_in(saved: Quote) -> Flaw? {
         quote.is_valid(saved.terms, saved.party, nights, each.bookings)
       } {
     result is none
+  }
+
+  // Every bill in a quote that passes is the one that its own copy of the contract gives.
+  claim if result is none {
+    saved.stay.stretches(saved.terms.seasons) returns nights and every each in saved.arrangements {
+      quote.is_billed(saved.terms, saved.party, nights, each.bookings)
+        and every booking in each.bookings { has_due_bill(saved, nights, booking) }
+    }
   }
 
   // What the pages rely on when they show a quote.

@@ -62,7 +62,7 @@ spec fn is_valid_booking(
 }
 
 // Each room has the bill that's best for its guests.
-spec fn is_billed(
+pub spec fn is_billed(
   terms: Contract,
   party: Party,
   stretches: [Stretch],
