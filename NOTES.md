@@ -8,7 +8,6 @@ SPEC.md is a short brief, so these were decided without the owner.
 - **Who is the "first child"?** The eldest in that room whose age is in the discount's range.
 - **How does a contract change?** It's a JSON file, which the planner edits elsewhere and reloads. The program never writes it.
 - **What if one saved quote has been damaged?** The whole file is refused, as any other that can't be read is, and the message gives the quote's number, unless the JSON itself or the numbering is broken. The planner has to mend or remove that quote by hand, in a file that's one long line. The alternative is to show the sound quotes and set the damaged one aside.
-- **Should a saved quote be priced again when it's read?** It isn't, so that a later change to the rules can't lock out old quotes. Who got a discount, which nights were free and which arrangements were best are taken as saved. So a hand edit that gives an adult the infant's discount, or deletes the cheapest arrangement, is shown as a price that has moved under an unchanged contract. The alternative is to price it again and show a warning.
 - **Should the program ask before it drops a form that wasn't saved?** It doesn't, either on quitting or when Enter puts a saved quote on the form.
 
 ## Rules that must always hold
@@ -19,12 +18,14 @@ SPEC.md is a short brief, so these were decided without the owner.
 5. The first arrangement shown is the cheapest valid one, and if there is a valid one, it's found.
 6. The nights in a breakdown add up to the price quoted, and no discount or offer makes a room dearer.
 7. A saved quote keeps its prices whatever happens to the contract, and is only lost if a planner deletes it.
-8. A saved quote is only shown if its travelers, rooms and dates agree, and its rates, discounts and offers are in its own copy of the contract.
+8. A saved quote is only shown if its travelers, rooms and dates agree, and each of its bills is what its own copy of the contract gives: who gets which discount, which offer is taken, and which nights are free.
 9. A price is only called up, down or unchanged against a quote for the same hotel, in the same currency.
+10. Every quote that any version of the program has saved still opens at its saved prices. With rule 8, that means that the way a room is billed can't change for quotes that are already saved.
 
 ## Other rules that a planner would notice
 - Everyone keeps one room for the whole stay, and their age on arrival holds throughout.
 - A discounted fare is rounded to the cent for each guest and night, with half a cent going up.
+- Of two equal discounts or offers, the one that's listed first is given. An offer that saves nothing isn't taken. A saved bill that chooses otherwise is damaged, even at the same price.
 - A free night is wholly free, single supplement included. Among nights at one price, the latest is the free one.
 - Arrangements count as one if they have the same types of room, with the same numbers of adults and children, at the same prices. So swapping two adults doesn't fill the list. At one total, fewer rooms come first.
 - Any adult may be the one in a child's room. A wish is what keeps a child with a parent.

@@ -74,10 +74,12 @@ Proved, for every contract, party and stay for which the calculation finishes:
   hotel and currency, and then by the exact difference. Putting that on the page is only tested.
 
 Checked each time that the quotes file is read: that each quote's travelers, rooms and dates agree, that
-its rates, discounts and number of free nights come from its copy of the contract, and that its
-arrangements are in order of price. It's proved that every quote the program makes passes this check.
-Which edits it catches is mostly only tested. It doesn't notice a deleted arrangement, or a discount
-that's been given to someone who didn't earn it, even an adult.
+its arrangements are in order of price, and that each room's bill is what the quote's own copy of the
+contract gives. It's proved that a quote only passes if every bill has the right discounts, offer and
+free nights, and that every quote the program makes does pass. Which other edits it catches is mostly
+only tested. Whether the saved arrangements were the best ones is taken as saved, so a deleted
+arrangement can go unnoticed, and deleting the cheapest shows as a fall in price. The copy of the
+contract is taken as saved too.
 
 Only tested:
 - That the second to fifth arrangements are the next best, and that fewer rooms come first at one price.
@@ -85,6 +87,7 @@ Only tested:
   each reason for a refusal.
 - A saved arrangement's new price, and how the comparison reports it. The model checks these under
   randomly changed contracts, hotels and currencies. The list of changed clauses only has examples.
+- That quotes saved by earlier versions still open at their prices. Two such files are kept as examples.
 - That a wish is recorded as it was entered, and stays with the same people when someone is removed.
 - That a breakdown shows each night at its price, and that they add up.
 - Turning the JSON of a contract or a quote into its values and back, the screens and keys, and the

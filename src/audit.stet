@@ -1,11 +1,9 @@
 // Checks that the parts of a quote agree, since one that's read from a file may have been edited.
-// It doesn't price the quote again: who gets a discount and which nights are free are taken as
-// saved, so that a later change to those rules can't make a saved quote unreadable.
-import ./billing { Bill, Charge }
-import ./contract { Contract, RoomType }
-import ./fares { Fare }
-import ./money { Price }
-import ./party { Party, Traveler, includes, max_travelers }
+// Each room is billed again under the quote's own copy of the contract. Whether its arrangements
+// were the best ones is taken as saved.
+import ./billing
+import ./contract { Contract }
+import ./party { Party, includes, max_travelers }
 import ./quote { Arrangement, Booking, Quote }
 import ./stay { Stay, Stretch }
 
@@ -14,7 +12,7 @@ pub table Flaw | message: Str {
   rooms        | "has a room that doesn't fit its party and contract"
   nights       | "has a bill that doesn't match its dates"
   fares        | "has a bill without one fare for each guest"
-  prices       | "has a price or a free night that isn't in its contract"
+  prices       | "has a price or a free night that its contract doesn't give"
   order        | "doesn't have its cheapest arrangement first"
 }
 
@@ -32,40 +30,14 @@ fn gives_each_a_bed(party: Party, arrangement: Arrangement) -> Bool {
   true
 }
 
-fn is_contract_fare(fare: Fare, full_price: Price, terms: Contract) -> Bool {
-  name = fare.discount else return fare.price == full_price
-  terms.child_discounts.any(
-    each => each.name == name and fare.price == fares.discounted(full_price, each.percent_off)
-  )
-}
-
-fn has_contract_rates(charge: Charge, room: RoomType, terms: Contract) -> Bool {
-  claim every guests: List<Traveler> {
-    every with_discounts: Bool {
-      if charge.is_due(terms, room, guests, with_discounts) { result }
-    }
-  }
-
-  rate = room.rates.get(charge.stretch.season) else return false
-  charge.supplement == (if charge.fares.size == 1 { rate.single_supplement } else { 0 })
-    and charge.fares.all(fare => is_contract_fare(fare, rate.per_person, terms))
-}
-
-fn has_contract_prices(bill: Bill, room: RoomType, terms: Contract) -> Bool {
-  claim every stretches: List<Stretch> {
-    if bill.is_by_contract(terms, room, stretches, bill.guests) { result }
-  }
-
-  if not bill.charges.all(charge => has_contract_rates(charge, room, terms)) { return false }
-  name = bill.offer else return bill.charges.all(charge => charge.free_nights == 0)
-  terms.free_night_offers.any(offer => offer.name == name and bill.has_free_nights_of(offer))
-}
-
-// Each guest has the discount that they earn, the right nights are free, and no other offer would
-// make the room cheaper.
+// It's the bill that a new quote would have. Each guest has the discount that they earn, the right
+// nights are free, and no other offer would make the room cheaper.
 spec fn has_due_bill(saved: Quote, stretches: [Stretch], booking: Booking) -> Bool {
+  opaque
+
   guests = saved.party.members(booking.group)
   saved.terms.rooms.get(booking.room_type) is some(room)
+    and booking.bill == billing.bill_for(saved.terms, room, stretches, guests)
     and booking.bill.is_by_contract(saved.terms, room, stretches, guests)
     and billing.no_bill_is_under(booking.bill.cents(), saved.terms, room, stretches, guests)
 }
@@ -77,9 +49,12 @@ fn flaw_in_booking(
   booking: Booking,
 ) -> Flaw? {
   claim if quote.is_valid(saved.terms, saved.party, stretches, arrangement.bookings)
+      and quote.is_billed(saved.terms, saved.party, stretches, arrangement.bookings)
       and arrangement.bookings.has(booking) {
     result is none
   }
+
+  claim if result is none { has_due_bill(saved, stretches, booking) }
 
   room = saved.terms.rooms.get(booking.room_type) else return :rooms
   bill = booking.bill
@@ -90,7 +65,8 @@ fn flaw_in_booking(
   if not is_their_room { return :rooms }
   if bill.charges.map(charge => charge.stretch) != stretches { return :nights }
   if bill.charges.any(charge => charge.fares.size != bill.guests.size) { return :fares }
-  if not has_contract_prices(bill, room, saved.terms) { return :prices }
+  if not billing.is_open(room, stretches) { return :prices }
+  if bill != billing.bill_for(saved.terms, room, stretches, bill.guests) { return :prices }
   none
 }
 
@@ -99,6 +75,7 @@ pub fn flaw_in(saved: Quote) -> Flaw? {
       and quote.is_cheapest_first(saved.arrangements)
       and every each in saved.arrangements {
         quote.is_valid(saved.terms, saved.party, nights, each.bookings)
+          and quote.is_billed(saved.terms, saved.party, nights, each.bookings)
       } {
     result is none
   }
@@ -106,8 +83,7 @@ pub fn flaw_in(saved: Quote) -> Flaw? {
   // Every bill in a quote that passes is the one that its own copy of the contract gives.
   claim if result is none {
     saved.stay.stretches(saved.terms.seasons) returns nights and every each in saved.arrangements {
-      quote.is_billed(saved.terms, saved.party, nights, each.bookings)
-        and every booking in each.bookings { has_due_bill(saved, nights, booking) }
+      every booking in each.bookings { has_due_bill(saved, nights, booking) }
     }
   }
 
@@ -122,9 +98,17 @@ pub fn flaw_in(saved: Quote) -> Flaw? {
   }
 
   stretches = saved.stay.stretches(saved.terms.seasons) catch _ { return :nights }
-  for arrangement in saved.arrangements {
+  for at, arrangement in saved.arrangements {
+    invariant every each in saved.arrangements[..at] {
+      every booking in each.bookings { flaw_in_booking(saved, stretches, each, booking) is none }
+    }
+
     if not gives_each_a_bed(saved.party, arrangement) { return :beds }
-    for booking in arrangement.bookings {
+    for place, booking in arrangement.bookings {
+      invariant every each in arrangement.bookings[..place] {
+        flaw_in_booking(saved, stretches, arrangement, each) is none
+      }
+
       if flaw_in_booking(saved, stretches, arrangement, booking) is some(flaw) { return flaw }
     }
   }

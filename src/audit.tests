@@ -10,38 +10,48 @@ fn flaw_after(part: Str, replacement: Str) -> Flaw? {
 }
 
 test flaw_after {
-  `"group":7`, `"group":7`                               => none
-  `"group":7`, `"group":3`                               => :beds
-  `"group":7`, `"group":15`                              => :beds
-  `"group":1,`, `"group":3,`                             => :beds
-  `"room_type":2`, `"room_type":3`                       => :rooms
-  `"room_type":2`, `"room_type":4`                       => :rooms
-  `"guests":[{"name":"Ann"`, `"guests":[{"name":"Amy"`   => :rooms
-  `"available":4`, `"available":1`                       => :rooms
-  `"adult_age":18`, `"adult_age":40`                     => :rooms
+  `"group":7`, `"group":7`                                   => none
+  `"group":7`, `"group":3`                                   => :beds
+  `"group":7`, `"group":15`                                  => :beds
+  `"group":1,`, `"group":3,`                                 => :beds
+  `"room_type":2`, `"room_type":3`                           => :rooms
+  `"room_type":2`, `"room_type":4`                           => :rooms
+  `"guests":[{"name":"Ann"`, `"guests":[{"name":"Amy"`       => :rooms
+  `"available":4`, `"available":1`                           => :rooms
+  `"adult_age":18`, `"adult_age":42`                         => :rooms
+  `"adult_age":18`, `"adult_age":40`                         => :prices
   `"wishes":[]`, `"wishes":[{"first":0,"second":1,"sharing":"apart"}]` => :rooms
-  `"nights":7`, `"nights":9223372036854775807`           => :nights
-  `"season":"Low"`, `"season":"Mid"`                     => :nights
-  `"departure":"2027-04-08"`, `"departure":"2027-04-09"` => :nights
-  `"departure":"2027-04-08"`, `"departure":"9999-12-31"` => :nights
-  `"fares":[{"price":52.00},`, `"fares":[`               => :fares
+  `"nights":7`, `"nights":9223372036854775807`               => :nights
+  `"season":"Low"`, `"season":"Mid"`                         => :nights
+  `"departure":"2027-04-08"`, `"departure":"2027-04-09"`     => :nights
+  `"departure":"2027-04-08"`, `"departure":"9999-12-31"`     => :nights
+  `"fares":[{"price":52.00},`, `"fares":[`                   => :fares
   `"fares":[{"price":52.00},`, `"fares":[{"price":52.00},{"price":52.00},` => :fares
   `{"price":52.00},{"price":52.00}`, `{"price":51.00},{"price":53.00}` => :prices
-  `"per_person":52.00`, `"per_person":55.00`             => :prices
-  `"percent_off":15`, `"percent_off":16`                 => :prices
-  `,"discount":"Off-peak child"`, ""                     => :prices
-  `"discount":"Off-peak child"`, `"discount":"Teen"`     => :prices
-  `"supplement":8.00`, `"supplement":9.00`               => :prices
-  `"free_nights":1`, `"free_nights":2`                   => :prices
-  `,"offer":"7 for 6"`, ""                               => :prices
-  `"offer":"7 for 6"`, `"offer":"8 for 7"`               => :prices
-  `"pay":6`, `"pay":6,"seasons":["High"]`                => :prices
+  `"per_person":52.00`, `"per_person":55.00`                 => :prices
+  `"percent_off":15`, `"percent_off":16`                     => :prices
+  `,"discount":"Off-peak child"`, ""                         => :prices
+  `"discount":"Off-peak child"`, `"discount":"Teen"`         => :prices
+  `"supplement":8.00`, `"supplement":9.00`                   => :prices
+  `"free_nights":1`, `"free_nights":2`                       => :prices
+  `,"offer":"7 for 6"`, ""                                   => :prices
+  `"offer":"7 for 6"`, `"offer":"8 for 7"`                   => :prices
+  `"pay":6`, `"pay":6,"seasons":["High"]`                    => :prices
+  `"pay":6`, `"pay":6,"rooms":["Family"]`                    => :prices
+  `"stay":4,"pay":3`, `"stay":4,"pay":1`                     => :prices
+  `"Low":{"per_person":52.00,"single_supplement":0.00},`, "" => :prices
 }
 
 test "an earlier version's quote is accepted at its prices, however it broke its ties" {
   saved = read_quote(saved_ties)
   expect flaw_in(saved) is none
   expect saved.arrangements.map(each => each.total()) == [0, 1050.24]
+}
+
+test "a quote isn't refused for having lost its cheapest arrangement" {
+  var saved = read_quote(saved_file)
+  _ = saved.arrangements.remove(0)
+  expect flaw_in(saved) is none
 }
 
 test "a quote's cheapest arrangement has to come first" {

@@ -83,7 +83,7 @@ spec fn applies_to(limit: Names?, name: Name) -> Bool {
 
 // The charge is at the room's rate for its season. Someone alone pays just that season's
 // supplement, and each guest has their due of the discounts for this season and room.
-pub spec fn Charge.is_due(
+spec fn Charge.is_due(
   self,
   terms: Contract,
   room: RoomType,
@@ -261,22 +261,6 @@ fn Bill.apply(edit self, offer: Offer) {
   @offer = offer.name
 }
 
-// Whether it has as many free nights as the offer gives, and all of them in the offer's seasons.
-pub fn Bill.has_free_nights_of(self, offer: Offer) -> Bool {
-  claim if honors(@charges, offer) { result }
-
-  counted = @charges.sum(charge => if is_among(offer.seasons, charge.stretch.season) {
-    charge.stretch.nights
-  } else {
-    0
-  })
-
-  @charges.sum(charge => charge.free_nights) == nights_earned(offer, counted)
-    and @charges.all(
-      charge => charge.free_nights == 0 or is_among(offer.seasons, charge.stretch.season)
-    )
-}
-
 spec fn are_due(
   charges: [Charge],
   terms: Contract,
@@ -341,7 +325,8 @@ fn bill_without_offer(
 }
 
 // Takes whichever one offer makes the room cheapest. The room has to be open on all of these
-// nights.
+// nights. A saved quote is refused unless this gives its bills again, so any change to what it
+// returns, even between equal discounts or offers, locks planners out of their files.
 pub fn bill_for(terms: Contract, room: RoomType, stretches: [Stretch], guests: [Traveler]) -> Bill {
   claim result.room == room.name and result.guests == guests
   claim result.charges.map(charge => charge.stretch) == stretches

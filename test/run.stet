@@ -89,6 +89,12 @@ fn quote_eight_for_a_year() {
     desk.press("d\r\x15364\r", "249,600.00")  // 8 people pay for 312 nights at 100.00.
     desk.press("s3", "249,600.00 EUR, unchanged")
   })
+
+  // Reading it back bills its rooms again. The earlier quote is for another hotel.
+  with_program((edit desk) => {
+    desk.press("3", "249,600.00 EUR, unchanged")
+    desk.press("\x1b[B", "This quote is for Hotel Miramar. The open contract is for Vast.")
+  })
 }
 
 fn main() {
