@@ -1,14 +1,7 @@
 # Notes
 
 ## Open questions
-SPEC.md is a short brief, so these were decided without the owner.
-- **Who is a "paying adult"?** Anyone of the contract's `adult_age` or over, since only children get discounts. A teenager who pays the full rate is still a child: they don't earn a sibling's discount, and can't be the adult in a room.
-- **Does a baby need a bed?** Yes. "Every traveler has exactly one bed" is taken at its word, so a cot has to be counted in a room's `beds`.
-- **Which nights does an offer make free when the seasons change?** The room's cheapest ones, among those that the offer counts.
-- **Who is the "first child"?** The eldest in that room whose age is in the discount's range.
-- **How does a contract change?** It's a JSON file, which the planner edits elsewhere and reloads. The program never writes it.
-- **What if one saved quote has been damaged?** The whole file is refused, as any other that can't be read is, and the message gives the quote's number, unless the JSON itself or the numbering is broken. The planner has to mend or remove that quote by hand, in a file that's one long line. The alternative is to show the sound quotes and set the damaged one aside.
-- **Should the program ask before it drops a form that wasn't saved?** It doesn't, either on quitting or when Enter puts a saved quote on the form.
+- **Should a quote for another hotel have any red?** "not possible at this hotel" and "Now: no quote." are red, as they are for the same hotel, since the owner only asked for prices to lose their color. The alternative is to show them plain.
 
 ## Rules that must always hold
 1. Every traveler has exactly one bed: each is in one room, no room is over its limits, and no more rooms are used than the hotel has.
@@ -23,6 +16,13 @@ SPEC.md is a short brief, so these were decided without the owner.
 10. Every quote that any version of the program has saved still opens at its saved prices. With rule 8, that means that the way a room is billed can't change for quotes that are already saved.
 
 ## Other rules that a planner would notice
+- Only an adult is a paying adult, which is anyone of the contract's `adult_age` or over. A teenager who pays the full rate doesn't earn a sibling's discount, and can't be the adult in a room.
+- A baby needs a bed, so a cot has to be counted in a room's `beds`.
+- An offer frees the room's cheapest nights, among those that it counts.
+- The first child is the eldest in that room whose age is in the discount's range.
+- The contract is a JSON file, which the planner edits elsewhere and reloads. The program never writes it.
+- One damaged quote has the whole file refused, until the planner mends or removes it by hand. The message gives the quote's number, unless the JSON itself or the numbering is broken.
+- An unsaved form is dropped without asking, both on quitting and when Enter puts a saved quote on the form.
 - Everyone keeps one room for the whole stay, and their age on arrival holds throughout.
 - A discounted fare is rounded to the cent for each guest and night, with half a cent going up.
 - Of two equal discounts or offers, the one that's listed first is given. An offer that saves nothing isn't taken. A saved bill that chooses otherwise is damaged, even at the same price.
@@ -39,4 +39,4 @@ SPEC.md is a short brief, so these were decided without the owner.
 - Each row of the Saved list names its hotel. If a row is too wide, its party and hotel are cut with an ellipsis, and in the last resort the time that it was saved. The number, arrival, nights and price stay whole.
 - A table scrolls sideways only as far as its last column, and an ellipsis marks each side that's cut.
 - Beside a saved price, today's reads "at another hotel" if the hotels differ, and otherwise "in another currency" if the currencies do. Neither has a difference or a color.
-- A saved arrangement that the open contract doesn't allow is "no longer possible", or "not possible at this hotel" if it was saved for another. Both are red, as is having no quote at all.
+- A saved arrangement that the open contract doesn't allow is "no longer possible", or "not possible at this hotel" if it was saved for another.
