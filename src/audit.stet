@@ -98,17 +98,9 @@ pub fn flaw_in(saved: Quote) -> Flaw? {
   }
 
   stretches = saved.stay.stretches(saved.terms.seasons) catch _ { return :nights }
-  for at, arrangement in saved.arrangements {
-    invariant every each in saved.arrangements[..at] {
-      every booking in each.bookings { flaw_in_booking(saved, stretches, each, booking) is none }
-    }
-
+  for arrangement in saved.arrangements {
     if not gives_each_a_bed(saved.party, arrangement) { return :beds }
-    for place, booking in arrangement.bookings {
-      invariant every each in arrangement.bookings[..place] {
-        flaw_in_booking(saved, stretches, arrangement, each) is none
-      }
-
+    for booking in arrangement.bookings {
       if flaw_in_booking(saved, stretches, arrangement, booking) is some(flaw) { return flaw }
     }
   }
