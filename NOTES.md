@@ -1,7 +1,8 @@
 # Notes
 
 ## Open questions
-- **Should a quote for another hotel have any red?** "not possible at this hotel" and "Now: no quote." are red, as they are for the same hotel, since the owner only asked for prices to lose their color. The alternative is to show them plain.
+- **While comparing, should other rooms at the same price start a new row?** They don't, since the rooms aren't shown and the two rows would look alike. The export still has each arrival's own rooms.
+- **What color is "newly possible"?** The Saved page has no such case. It's green, as the opposite of the red "no longer possible".
 
 ## Rules that must always hold
 1. Every traveler has exactly one bed: each is in one room, no room is over its limits, and no more rooms are used than the hotel has.
@@ -14,6 +15,10 @@
 8. A saved quote is only shown if its travelers, rooms and dates agree, and each of its bills is what its own copy of the contract gives: who gets which discount, which offer is taken, and which nights are free.
 9. A price is only called up, down or unchanged against a quote for the same hotel, in the same currency.
 10. Every quote that any version of the program has saved still opens at its saved prices. With rule 8, that means that the way a room is billed can't change for quotes that are already saved.
+11. Each price or reason on the Calendar is what the form gives the present party and nights, on that arrival, under that contract. None is left over from earlier ones.
+12. Each arrival is in exactly one row of a finished calendar, and its summary and exported file agree with its rows.
+13. An export replaces its file whole or leaves it as it was. It's never of an unfinished or empty calendar, and never goes to the contract or the quotes file, even one that doesn't exist yet.
+14. No key waits for a calendar. One isn't priced until it's opened, or again unless the party, wishes, nights or contracts change.
 
 ## Other rules that a planner would notice
 - Only an adult is a paying adult, which is anyone of the contract's `adult_age` or over. A teenager who pays the full rate doesn't earn a sibling's discount, and can't be the adult in a room.
@@ -39,4 +44,8 @@
 - Each row of the Saved list names its hotel. If a row is too wide, its party and hotel are cut with an ellipsis, and in the last resort the time that it was saved. The number, arrival, nights and price stay whole.
 - A table scrolls sideways only as far as its last column, and an ellipsis marks each side that's cut.
 - Beside a saved price, today's reads "at another hotel" if the hotels differ, and otherwise "in another currency" if the currencies do. Neither has a difference or a color.
-- A saved arrangement that the open contract doesn't allow is "no longer possible", or "not possible at this hotel" if it was saved for another.
+- A saved arrangement that the open contract doesn't allow is "no longer possible", or "not possible at this hotel" if it was saved for another. Both are red, and so is "Now: no quote.", whatever the hotel. The Calendar says the same of an arrival that has lost its price.
+- An unfinished calendar shows its rows so far. It goes on being priced behind the other pages, until the party, wishes, nights or contracts change.
+- The Calendar's chosen row goes by its date, so it stays with that arrival when the rows change. A new comparison starts at the top.
+- A stay that would end after 9999-12-31 is "no season" on the Calendar, and Enter says that the form can't take it.
+- An export's lines end in LF, and its names are just as the contract has them, even one that a spreadsheet would take for a formula.
