@@ -62,6 +62,17 @@ pub data Contract {
 
 pub Contract is Json
 
+// The seasons may be listed in any order.
+pub fn Contract.earliest_night(self) -> Date {
+  (@seasons.min_by(season => season.first_night.day_number())
+    else panic("there's a season")).first_night
+}
+
+pub fn Contract.latest_night(self) -> Date {
+  (@seasons.max_by(season => season.last_night.day_number())
+    else panic("there's a season")).last_night
+}
+
 pub data InvalidContract { reason: Text }
 
 // No night is in two seasons.

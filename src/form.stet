@@ -17,7 +17,7 @@ pub type Form {
   // The prices on the form are never left over from an earlier party, stay or contract.
   claim identical(@outcome, outcome_of(@terms, @party, @stay))
 
-fn outcome_of(terms: Contract, party: Party, stay: Stay) -> Outcome {
+pub fn outcome_of(terms: Contract, party: Party, stay: Stay) -> Outcome {
   :quoted(Quote(terms, party, stay) catch reason { return :refused(reason) })
 }
 

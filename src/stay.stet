@@ -16,6 +16,11 @@ pub fn Stay.between(arrival: Date, departure: Date) -> Stay? {
   if arrival.day_number() < departure.day_number() { Stay { arrival, departure } } else { none }
 }
 
+// Returns none if it would end after the last date that there is.
+pub fn Stay.starting(arrival: Date, nights: Positive) -> Stay? {
+  Stay.between(arrival, try arrival.plus_days(nights))
+}
+
 // The week that begins on this day, or the calendar's last if that wouldn't fit.
 pub fn Stay.week_from(arrival: Date) -> Stay {
   departure = arrival.plus_days(7) else Date { year: 9999, month: 12, day: 31 }
