@@ -2,6 +2,7 @@
 import time { Date }
 import ./contract { Age }
 import ./party { Party, Traveler }
+import ./prices { Day, Inquiry, PriceList }
 import ./report { Report }
 import ./stay { Stay }
 
@@ -33,4 +34,10 @@ pub fn stay_from(arrival: Str, nights: Int) -> Stay {
 
 pub fn report_lines(report: Report) -> List<Text> {
   List.filled_by(report.line_count(), at => report.line(at).text)
+}
+
+pub fn finished_list(inquiry: Inquiry) -> PriceList {
+  var list = PriceList(Frozen.of(inquiry))
+  while list.next_arrival() is some(arrival) { list.add(Day(list.inquiry, arrival)) }
+  list
 }

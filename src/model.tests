@@ -7,13 +7,15 @@ import ./archive { Archive }
 import ./audit
 import ./billing { Bill }
 import ./breakdown
+import ./calendar { Calendar }
 import ./comparison
 import ./contract { Age, ChildDiscount, Contract, Name, Names, Offer, Rate, RoomType, Season }
 import ./fares { Fare }
-import ./fixtures { date, party_aged, report_lines }
+import ./fixtures { date, finished_list, party_aged, report_lines }
 import ./form { Outcome }
 import ./money { Money }
 import ./party { Party }
+import ./prices { Inquiry, PriceList }
 import ./quote { Arrangement, NoQuote, Quote }
 import ./report { Line, Report, Tone }
 import ./stay { Stay }
@@ -641,4 +643,65 @@ test "a saved quote is refused if any one of its bills is forged" (seed: u64, si
 
 test "the drawn forgeries often change a bill" {
   expect List.filled_by(100, seed => check_forgeries(u64(seed), 1 + seed % 6)).sum() >= 300
+}
+
+// What the Calendar should have for an arrival: a price in cents and rooms, or a reason.
+data Expected { cents: Int? = none, rooms: Text = "", reason: Text = "" }
+
+fn Expected.cell(self) -> Text {
+  if @cents is some(cents) { shown(cents) } else { @reason }
+}
+
+fn Case.expected_on(self, arrival: Date) -> Expected {
+  moved = Case { ..self, stay: fixtures.stay_from("{arrival}", @night_dates().size) }
+  if moved.ranking().first() is some((cents, _)) {
+    // Different rooms can tie on price, so only the form can say which come first.
+    booked = Quote(@terms, @party, moved.stay).arrangements[0].bookings.map(each => each.bill.room)
+    rooms = @terms.rooms.flat_map(room => booked.filter(name => name == room.name))
+    return Expected { cents, rooms: rooms.join(" + ") }
+  }
+
+  Expected {
+    reason: match moved.refusal() {
+      :no_season(_) => "no season"
+      :no_adult => "no adult"
+      :wishes_unmet => "wishes unmet"
+      :no_rooms => "no rooms"
+      :nobody => panic("there's no calendar for nobody")
+    },
+  }
+}
+
+fn arrivals_of(seasons: [Season]) -> List<Date> {
+  ends = seasons.flat_map(each => [each.first_night, each.last_night]).sorted()
+  ends[0].through(ends[ends.size - 1])
+}
+
+fn Case.price_list(self) -> PriceList {
+  finished_list(Inquiry { terms: @terms, party: @party, nights: @stay.nights() })
+}
+
+type CalendarParty = Int where 1 <= it <= 4
+
+test "a calendar's rows and summary match the model" (seed: u64, size: CalendarParty) {
+  set_time_limit(120s)
+  var rng = random.new(seed)
+  case = random_case(edit rng, size)
+  arrivals = arrivals_of(case.terms.seasons)
+  expected = arrivals.map(arrival => case.expected_on(arrival))
+
+  priced = Calendar(calendar.span_for(case.party, case.terms), case.price_list())
+  rows = priced.rows()
+  expect rows.flat_map(row => row.span.first.through(row.span.last)) == arrivals
+  expect rows.map(row => (row.span.arrivals(), row.cells.now.describe(), row.cells.rooms))
+    == expected.chunks_by(each => each).map(run => (Int(run.size), run[0].cell(), run[0].rooms))
+
+  cents = expected.filter_map(each => each.cents).sorted()
+  range = if cents.is_empty() {
+    ""
+  } else {
+    ", from {shown(cents[0])} to {shown(cents[cents.size - 1])}"
+  }
+
+  expect priced.summary() == "{cents.size} of {arrivals.size} arrivals priced{range}"
 }
