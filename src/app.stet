@@ -1,12 +1,17 @@
 // The state of the interface, and the actions that use files.
+import time { Date }
 import ./archive { Archive, SavedQuote }
+import ./calendar { Calendar }
 import ./comparison
 import ./contract { Contract }
 import ./entry { StayEntry, TravelerEntry }
 import ./form { Form }
 import ./party { Position }
+import ./pricer { Pricer }
+import ./prices { Inquiry }
 import ./quote { Quote }
 import ./report { Report }
+import ./stay { Stay }
 import ./storage { Storage }
 
 pub table Page | key: Char | title: Str {
@@ -14,6 +19,7 @@ pub table Page | key: Char | title: Str {
   nights       | '2'       | "Nights"
   saved        | '3'       | "Saved"
   contract     | '4'       | "Contract"
+  calendar     | '5'       | "Calendar"
 }
 
 // A message that lasts until the next key.
@@ -41,6 +47,8 @@ pub data App {
   traveler_row: Size = 0,
   wish_row: Size = 0,
   saved_row: Size = 0,
+  // The Calendar's row goes by a date, since its rows come and go.
+  chosen_arrival: Date? = none,
   last_comparison: Comparison? = none,
   dialog: Dialog? = none,
   notice: Notice? = none,
@@ -117,4 +125,26 @@ pub fn App.comparison_for(edit self, saved: Quote) -> Report {
   report = comparison.compare(saved, @form.terms)
   @last_comparison = Comparison { saved, terms: @form.terms, report }
   report
+}
+
+fn App.inquiries(self) -> List<Frozen<Inquiry>> {
+  [Frozen.of(Inquiry { terms: @form.terms, party: @form.party, nights: @form.stay.nights() })]
+}
+
+// The form's calendar, as far as it's been priced. Asking for it is what starts the pricing.
+pub fn App.calendar(self) -> Calendar {
+  span = calendar.span_for(@form.party, @form.terms)
+  Calendar(span, Pricer.ask(@inquiries())[0])
+}
+
+pub fn App.stop_outdated_pricing(self) { Pricer.stop_all_but(@inquiries()) }
+
+pub fn App.open_form_at(edit self, arrival: Date) {
+  moved = Stay.starting(arrival, @form.stay.nights()) else {
+    @notice = :failed("The form can't take a stay that ends after 9999-12-31.")
+    return
+  }
+
+  @form.set_stay(moved)
+  @page = :form
 }

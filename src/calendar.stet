@@ -4,6 +4,7 @@ import ./contract { Contract }
 import ./money
 import ./party { Party }
 import ./prices { Answer, Day, PriceList }
+import ./wording
 
 pub const max_arrivals = 1100
 
@@ -13,6 +14,13 @@ pub data Span { first: Date, last: Date }
 pub fn Span.arrivals(self) -> Int { @last.day_number() - @first.day_number() + 1 }
 
 pub type NoCalendar = nobody | too_many(arrivals: Int)
+
+pub fn NoCalendar.message(self) -> Text {
+  match self {
+    :nobody => wording.nobody
+    :too_many(arrivals) => "There are too many arrivals for a calendar: {arrivals.with_commas()}. The most is {max_arrivals.with_commas()}."
+  }
+}
 
 // The arrivals that a calendar covers.
 pub fn span_for(party: Party, terms: Contract) -> Span {

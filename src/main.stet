@@ -5,9 +5,11 @@ import cli
 import io
 import screen_io { ScreenIo }
 import system
+import tasks
 import terminal
 import extra/term_ui as ui
 import ./app { App }
+import ./pricer
 import ./storage { Storage }
 import ./view
 
@@ -24,10 +26,14 @@ const time_to_stop = 5s
 
 // Takes over the terminal, runs the view until it ends, and then puts the terminal back.
 fn run_on_screen(edit app: App) -> ui.Ending {
+  options = ui.Options { redraw_on: pricer.progress_made }
   (ending, received) = terminal.full_screen(time_to_stop, screen => with ScreenIo = screen.io() {
-    ui.run(edit app, (edit draft, edit provider) => with ui.View = edit provider {
-      view.show(edit draft)
-    })
+    tasks.cancel_when(
+      () => ui.run(edit app, options, (edit draft, edit provider) => with ui.View = edit provider {
+        view.show(edit draft)
+      }),
+      pricer.work,
+    )
   })
 
   // If a signal stopped the program, it exits by that signal once main has returned.

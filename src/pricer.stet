@@ -15,7 +15,9 @@ pub type Workbench { lists: List<PriceList> = [], wanted: List<Frozen<Inquiry>> 
 
 pub shared port Pricer = Workbench { ask, stop_all_but, next_job, deliver }
 
-default Pricer = Workbench {}
+default Pricer = Workbench.new()
+
+pub fn Workbench.new() -> Workbench { Workbench {} }
 
 // Returns a list for each, as far as it has got. These are the ones that are worked on from now.
 fn Workbench.ask(edit self, inquiries: [Frozen<Inquiry>]) -> List<PriceList> {

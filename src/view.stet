@@ -1,6 +1,7 @@
 // The frame around each page, and the keys that work on all of them.
 import extra/term_ui as ui
 import ./app { App, Page }
+import ./screens/calendar_page
 import ./screens/contract_page
 import ./screens/dialogs
 import ./screens/form_page
@@ -29,6 +30,7 @@ pub fn show(edit app: App) {
     :nights => nights_page.show(edit app.form)
     :saved => saved_page.show(edit app)
     :contract => contract_page.show(app.form.terms)
+    :calendar => calendar_page.show(edit app)
   }
 
   if app.page is not :form and ui.is_pressed(:escape, help: "back") { app.page = :form }
@@ -37,6 +39,7 @@ pub fn show(edit app: App) {
   if ui.is_pressed(:char('q')) { ui.quit() }
   footer(app)
   dialogs.show(edit app)
+  app.stop_outdated_pricing()
 }
 
 fn page_tabs(edit app: App) {
@@ -50,7 +53,7 @@ fn page_tabs(edit app: App) {
 }
 
 const common_keys = [
-  ("1-4", "page"),
+  ("1-5", "page"),
   ("tab", "next panel"),
   ("s", "save quote"),
   ("r", "reload contract"),

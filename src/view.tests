@@ -2,11 +2,14 @@
 import json
 import random
 import system { FakeDisk }
+import tasks
 import ./archive { Archive, SavedQuote }
 import ./contract { Contract, Rate, RoomType, Season }
 import ./fixtures
 import ./form { Outcome }
 import ./money
+import ./pricer { Pricer }
+import ./prices { Day }
 import ./quote { Quote }
 import ./storage { Storage }
 
@@ -446,6 +449,147 @@ test "whatever is done to the file meanwhile, a planner removes only the quote t
   }
 }
 
+// Returns the screen once the pricer has done all that these keys ask of it. With `press` alone,
+// nothing gets priced.
+fn Planner.press_and_wait(edit self, keys: Str) -> Text {
+  _ = @press(keys)
+  _ = tasks.cancel_when(
+    () => pricer.progress_made.wait_until(forever, () => Pricer.next_job() is none),
+    pricer.work,
+  )
+  @press("")
+}
+
+fn price_some_arrivals(count: Int) {
+  for _ in 0..count {
+    job = Pricer.next_job() else return
+    Pricer.deliver(Day(job.inquiry, job.from))
+  }
+}
+
+// All of the Calendar's rows, with 2027 left off their dates.
+fn Planner.calendar_rows(edit self) -> List<Text> {
+  @session.resize((80, 100))
+  screen = @press("")
+  @session.resize((80, 24))
+  screen.lines()
+    .filter_map(line => (try line.strip_prefix("│ 2027-")).trim_suffix(" │").replace("2027-", ""))
+}
+
+test "the calendar prices every arrival, opens one on the form, and follows the nights" {
+  var planner = Planner()
+  summary = "208 of 214 arrivals priced, from 624.00 to 1,485.00"
+  expect planner.press_and_wait("{add_family}5").contains(summary)
+  rows = planner.calendar_rows()
+  expect rows.size == 26 and rows[25] == "10-26 10-31 no season"
+  expect rows[..2] == ["04-01 05-22 624.00 Triple", "05-23 05-23 698.75 Triple"]
+
+  on_form = planner.press("{down}\r")
+  expect on_form.contains("Arrive Sun 2027-05-23") and on_form.contains("1. Cheapest 698.75")
+  longer = "201 of 214 arrivals priced, from 1,248.00 to 2,970.00"
+  expect planner.press_and_wait("5>>>>>>>").contains(longer)
+  expect planner.calendar_rows()[0] == "04-01 05-15 1,248.00 Triple"
+
+  // The summary doesn't scroll away.
+  at_end = planner.press(end)
+  expect at_end.contains(longer) and at_end.contains("2027-10-19 2027-10-31 no season")
+  expect planner.press_and_wait("<<<<<<<").contains(summary)
+}
+
+test "the calendar follows closed rooms and wishes" {
+  var terms = Contract.sample()
+  for edit room in terms.rooms[2..] { _ = room.rates.swap_remove("High") }
+  var planner = start_on(terms)
+  _ = planner.press_and_wait("{add_family}5")
+  expect planner.calendar_rows().has("07-09 08-22 1,764.00 Single + Double")
+  expect planner.press_and_wait("1wt{down}t\r5")
+    .contains("153 of 214 arrivals priced, from 624.00 to 1,072.50")
+  expect planner.calendar_rows().has("07-04 08-27 wishes unmet")
+}
+
+test "nobody has no calendar, and a child alone has one with no prices" {
+  var planner = Planner()
+  expect planner.press("5").contains("Nobody is in the party yet.")
+  expect planner.calendar_rows().is_empty() and Pricer.next_job() is none
+  expect planner.press_and_wait("1aCy\r11\r5").contains("│ 0 of 214 arrivals priced │")
+  expect planner.calendar_rows() == ["04-01 10-25 no adult", "10-26 10-31 no season"]
+}
+
+test "a calendar has at most 1,100 arrivals" {
+  set_time_limit(120s)
+  amend_contract("2027-10-31", "2030-04-04")
+  var planner = Planner()
+  expect planner.press_and_wait("{add_family}5").contains("1,094 of 1,100 arrivals priced")
+  amend_contract("2030-04-04", "2030-04-05")
+  expect planner.press("r").contains("too many arrivals for a calendar: 1,101. The most is 1,100.")
+  expect planner.calendar_rows().is_empty() and Pricer.next_job() is none
+  expect planner.press("1").contains("1. Cheapest 624.00")
+}
+
+test "a stay that would end after the last date has no season, and can't go on the form" {
+  var terms = Contract.sample()
+  terms.seasons = [
+    Season {
+      name: "Low",
+      first_night: fixtures.date("9999-12-20"),
+      last_night: fixtures.date("9999-12-29"),
+    },
+    Season {
+      name: "Mid",
+      first_night: fixtures.date("9999-12-30"),
+      last_night: fixtures.date("9999-12-30"),
+    },
+    Season {
+      name: "High",
+      first_night: fixtures.date("9999-12-31"),
+      last_night: fixtures.date("9999-12-31"),
+    },
+  ]
+  var planner = start_on(terms)
+  expect planner.press_and_wait("{add_family}5").contains("9999-12-25 9999-12-31 no season")
+  expect planner.press("{end}\r").contains("The form can't take a stay that ends after")
+}
+
+test "an unfinished calendar shows how far it has got, and none of it outlasts its party" {
+  set_time_limit(120s)
+  var planner = Planner()
+  expect planner.press("{"a\r30\r".repeat(8)}5").contains("0 of 214 arrivals done")
+  price_some_arrivals(3)
+  expect planner.press("").contains("3 of 214 arrivals done")
+  expect planner.calendar_rows() == ["04-01 04-03 2,304.00 Double + Double + Double + Double"]
+
+  late = Day((Pricer.next_job() else panic("it's unfinished")).inquiry, fixtures.date("2027-04-01"))
+  _ = planner.press("1x5")
+  Pricer.deliver(late)
+  expect planner.calendar_rows().is_empty()
+  _ = planner.press_and_wait("")
+  rows = planner.calendar_rows()
+  with Pricer = pricer.Workbench.new() {
+    var fresh = Planner()
+    _ = fresh.press_and_wait("{"a\r30\r".repeat(7)}5")
+    expect rows == fresh.calendar_rows()
+  }
+}
+
+test "a calendar is priced once it's opened, and again only after a change that matters" {
+  set_time_limit(120s)
+  var planner = Planner()
+  _ = planner.press("aAnn\r41\raBob\r39\rs234")
+  expect Pricer.next_job() is none
+
+  // It's finished behind another page.
+  _ = planner.press_and_wait("54")
+  expect planner.press("1]s3r5").contains("208 of 214 arrivals priced")
+    and Pricer.next_job() is none
+
+  amend_contract("48", "49")
+  _ = planner.press("1{each("+", "x", "wa\r", ">", "r")}")
+  expect Pricer.next_job() is none
+  expect planner.press("5").contains("0 of 214 arrivals done") and Pricer.next_job() is not none
+  _ = planner.press("1>")
+  expect Pricer.next_job() is none
+}
+
 type Choices = List<u8> where it.size <= 40
 
 test "no keys make the screen panic, at any size" (choices: Choices, columns: u8, rows: u8) {
@@ -456,6 +600,7 @@ test "no keys make the screen panic, at any size" (choices: Choices, columns: u8
   for choice in choices {
     events = planner.session.active_events()
     planner.session.send_event(events[choice % events.size])
+    price_some_arrivals(2)
     _ = planner.press("")
   }
 }

@@ -34,9 +34,11 @@ pub fn rank(quoted: Quote, at: Size) -> Text {
   if extra == 0 { "{at + 1}. Just as cheap" } else { "{at + 1}. {money.format(extra)} more" }
 }
 
+pub const nobody = "Nobody is in the party yet. Press a on the form to add a traveler."
+
 pub fn refusal(reason: NoQuote, terms: Contract) -> Text {
   match reason {
-    :nobody => "Nobody is in the party yet. Press a on the form to add a traveler."
+    :nobody => nobody
     :no_adult => "Children need an adult in their room, and nobody is {terms.adult_age} or over."
     :no_season(night) => "The contract has no season for the night of {day(night)}."
     :wishes_unmet => "The party would fit, but not with these wishes about who shares."
