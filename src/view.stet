@@ -9,6 +9,8 @@ import ./screens/nights_page
 import ./screens/saved_page
 import ./screens/styles
 
+const max_currency_width = 18
+
 pub fn show(edit app: App) {
   ui.intercept_keys(_ => {
     app.notice = none
@@ -17,11 +19,11 @@ pub fn show(edit app: App) {
 
   ui.row(gap: 1, () => {
     page_tabs(edit app)
+    ui.label(app.form.terms.hotel, style: styles.heading, align: :right, width: :fill)
     ui.label(
-      "{app.form.terms.hotel} · {app.form.terms.currency}",
+      "· {app.form.terms.currency}",
       style: styles.heading,
-      align: :right,
-      width: :fill,
+      width: :at_most(max_currency_width),
     )
   })
 

@@ -68,6 +68,12 @@ test "r loads a changed contract, and keeps the earlier one if that's invalid" {
   expect screen.contains("Hotel Bellevue · EUR") and not screen.contains("Still using")
 }
 
+test "a hotel's name that doesn't fit beside the tabs is cut, and its currency isn't" {
+  amend_contract("Hotel Miramar", "Grand Hotel Miramar Palace")
+  var planner = Planner()
+  expect planner.press("").lines()[0].ends_with("5 Calendar Grand Hotel Miram… · EUR")
+}
+
 test "a family is priced as soon as it's entered" {
   var planner = Planner()
   expect planner.press("").contains("Nobody is in the party yet.")
