@@ -133,8 +133,8 @@ fn App.inquiries(self) -> List<Frozen<Inquiry>> {
 
 // The form's calendar, as far as it's been priced. Asking for it is what starts the pricing.
 pub fn App.calendar(self) -> Calendar {
-  span = calendar.span_for(@form.party, @form.terms)
-  Calendar(span, Pricer.ask(@inquiries())[0])
+  span = calendar.span_for(@form.party, @form.terms, none)
+  Calendar(span, Pricer.ask(@inquiries())[0], none)
 }
 
 pub fn App.stop_outdated_pricing(self) { Pricer.stop_all_but(@inquiries()) }

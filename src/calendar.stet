@@ -1,9 +1,10 @@
 // A party's prices on every arrival date, as rows and a summary.
 import time { Date }
+import ./comparison { Change }
 import ./contract { Contract }
 import ./money
 import ./party { Party }
-import ./prices { Answer, Day, PriceList }
+import ./prices { Answer, Day, Inquiry, PriceList }
 import ./wording
 
 pub const max_arrivals = 1100
@@ -22,48 +23,105 @@ pub fn NoCalendar.message(self) -> Text {
   }
 }
 
-// The arrivals that a calendar covers.
-pub fn span_for(party: Party, terms: Contract) -> Span {
+// The arrivals that a calendar covers. If it's comparing, there are two contracts.
+pub fn span_for(party: Party, terms: Contract, saved_terms: read Contract?) -> Span {
   if party.travelers.is_empty() { fail NoCalendar.nobody }
-  span = Span { first: terms.earliest_night(), last: terms.latest_night() }
+  var span = Span { first: terms.earliest_night(), last: terms.latest_night() }
+  if saved_terms is some(saved) {
+    span = Span {
+      first: min(span.first, saved.earliest_night()),
+      last: max(span.last, saved.latest_night()),
+    }
+  }
+
   if span.arrivals() > max_arrivals { fail NoCalendar.too_many(span.arrivals()) }
   span
 }
 
-// What the page shows of an arrival.
-pub data Cells { now: Answer, rooms: Text }
+// One arrival under the open contract, and under the saved one if it's comparing.
+pub data Arrival { now: Day, was: Day? }
+
+pub fn Arrival.change(self) -> Change? {
+  was = try @was
+  comparison.change_between(
+    was.inquiry.terms,
+    was.answer.price(),
+    @now.inquiry.terms,
+    @now.answer.price(),
+  )
+}
+
+// What the page shows of an arrival. A comparison has no rooms, so they don't split its rows.
+pub data Cells { now: Answer, rooms: Text = "", was: Answer? = none, change: Change? = none }
+
+fn Arrival.cells(self) -> Cells {
+  was = @was else return Cells { now: @now.answer, rooms: @now.rooms }
+  Cells { now: @now.answer, was: was.answer, change: @change() }
+}
 
 pub data Row { span: Span, cells: Cells }
 
-// `days` has the arrivals that are done, from the first.
-pub type Calendar { pub readonly span: Span, pub readonly days: List<Day> }
+// `done` has the arrivals that have been priced so far, from the first.
+pub type Calendar { pub readonly span: Span, pub readonly done: List<Arrival> }
 
-pub fn Calendar.new(span: Span, now: PriceList) -> Calendar {
-  Calendar { span, days: now.days_between(span.first, span.last) }
+pub fn Calendar.new(span: Span, now: PriceList, was: read PriceList?) -> Calendar {
+  days = now.days_between(span.first, span.last)
+  saved = was else return Calendar { span, done: days.map(day => Arrival { now: day, was: none }) }
+  saved_days = saved.days_between(span.first, span.last)
+  both = min(days.size, saved_days.size)
+  Calendar {
+    span,
+    done: List.filled_by(both, at => Arrival { now: days[at], was: saved_days[at] }),
+  }
 }
 
-pub fn Calendar.is_finished(self) -> Bool { @days.size == @span.arrivals() }
+pub fn Calendar.is_finished(self) -> Bool { @done.size == @span.arrivals() }
 
 pub fn Calendar.rows(self) -> List<Row> {
   var rows = List<Row>()
-  for day in @days {
-    cells = Cells { now: day.answer, rooms: day.rooms }
+  for arrival in @done {
+    (date, cells) = (arrival.now.arrival, arrival.cells())
     if rows.size > 0 and rows[rows.size - 1].cells == cells {
-      rows[rows.size - 1].span.last = day.arrival
+      rows[rows.size - 1].span.last = date
     } else {
-      rows.push(Row { span: Span { first: day.arrival, last: day.arrival }, cells })
+      rows.push(Row { span: Span { first: date, last: date }, cells })
     }
   }
 
   rows
 }
 
-// Until it's finished, this says how far it has got.
-pub fn Calendar.summary(self) -> Text {
-  all = "{@span.arrivals().with_commas()} arrivals"
-  if not @is_finished() { return "{@days.size.with_commas()} of {all} done" }
-  amounts = @days.filter_map(day => day.answer.price())
-  count = "{amounts.size.with_commas()} of {all} priced"
+fn price_range(arrivals: [Arrival]) -> Text {
+  amounts = arrivals.filter_map(arrival => arrival.now.answer.price())
+  count = "{amounts.size.with_commas()} of {arrivals.size.with_commas()} arrivals priced"
   (some(lowest), some(highest)) = (amounts.min(), amounts.max()) else return count
   "{count}, from {money.format(lowest)} to {money.format(highest)}"
+}
+
+fn change_counts(arrivals: [Arrival]) -> Text {
+  changes = arrivals.filter_map(arrival => arrival.change())
+  counts = [
+    (changes.count(change => change is :up(_)), "up"),
+    (changes.count(change => change is :down(_)), "down"),
+    (changes.count(change => change is :unchanged), "unchanged"),
+    (changes.count(change => change is :newly_possible), "newly possible"),
+    (changes.count(change => change is :no_longer_possible), "no longer possible"),
+  ]
+  counts.map(((count, words)) => "{count.with_commas()} {words}").join(", ")
+}
+
+// Until it's finished, this says how far it has got.
+pub fn Calendar.summary(self) -> Text {
+  if not @is_finished() {
+    return "{@done.size.with_commas()} of {@span.arrivals().with_commas()} arrivals done"
+  }
+
+  some(Arrival { now, was: some(was) }) = @done.first() else return price_range(@done)
+  before = was.inquiry.terms
+  after = now.inquiry.terms
+  if before.hotel == after.hotel and before.currency == after.currency {
+    return change_counts(@done)
+  }
+
+  "Was: {before.hotel}, in {before.currency}. Now: {after.hotel}, in {after.currency}."
 }

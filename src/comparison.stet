@@ -53,7 +53,15 @@ fn is_same_hotel(saved_terms: Contract, terms: Contract) -> Bool {
 }
 
 // How today's price stands to a saved one.
-type Change = up(Money) | down(Money) | unchanged | other_hotel | other_currency
+pub type Change =
+  | up(Money)
+  | down(Money)
+  | unchanged
+  | other_hotel
+  | other_currency
+  | newly_possible
+  | no_longer_possible
+  | not_possible_here
 
 fn change(saved_terms: Contract, before: Money, terms: Contract, after: Money) -> Change {
   // A price is called up, down or unchanged just if it's for the same hotel, in the same currency.
@@ -71,13 +79,39 @@ fn change(saved_terms: Contract, before: Money, terms: Contract, after: Money) -
   :unchanged
 }
 
-fn Change.describe(self) -> (Text, Tone) {
+fn loss(saved_terms: Contract, terms: Contract) -> Change {
+  if is_same_hotel(saved_terms, terms) { :no_longer_possible } else { :not_possible_here }
+}
+
+// Either price may be missing. With neither, there's no change to speak of.
+pub fn change_between(
+  saved_terms: Contract,
+  before: Money?,
+  terms: Contract,
+  after: Money?,
+) -> Change? {
+  match (before, after) {
+    (some(was), some(now)) => change(saved_terms, was, terms, now)
+    (some(_), none) => loss(saved_terms, terms)
+    (none, some(_)) => if is_same_hotel(saved_terms, terms) {
+      :newly_possible
+    } else {
+      :other_hotel
+    }
+    (none, none) => none
+  }
+}
+
+pub fn Change.describe(self) -> (Text, Tone) {
   match self {
     :up(rise) => ("up {money.format(rise)}", :bad)
     :down(fall) => ("down {money.format(fall)}", :good)
     :unchanged => ("unchanged", :plain)
     :other_hotel => ("at another hotel", :plain)
     :other_currency => ("in another currency", :plain)
+    :newly_possible => ("newly possible", :good)
+    :no_longer_possible => ("no longer possible", :bad)
+    :not_possible_here => ("not possible at this hotel", :bad)
   }
 }
 
@@ -121,10 +155,9 @@ fn add_repriced(edit report: Report, saved: Quote, terms: Contract) {
     if reprice(saved, arrangement, terms) is some(price) {
       (text, tone) = change(saved.terms, arrangement.total(), terms, price).describe()
       report.add("{was}, now {money.format(price)}, {text}", tone)
-    } else if is_same_hotel(saved.terms, terms) {
-      report.add("{was}, no longer possible", :bad)
     } else {
-      report.add("{was}, not possible at this hotel", :bad)
+      (text, tone) = loss(saved.terms, terms).describe()
+      report.add("{was}, {text}", tone)
     }
 
     add_rooms(edit report, arrangement, saved.terms)

@@ -478,9 +478,9 @@ fn amend(edit rng: random.Rng, edit terms: Contract) {
 }
 
 // What's said of a price under the open contract, beside the one that was saved.
-fn Case.movement(self, saved: Quote, before: Int, after: Int) -> (Text, Tone) {
-  if saved.terms.hotel != @terms.hotel { return ("at another hotel", :plain) }
-  if saved.terms.currency != @terms.currency { return ("in another currency", :plain) }
+fn Case.movement(self, saved: Contract, before: Int, after: Int) -> (Text, Tone) {
+  if saved.hotel != @terms.hotel { return ("at another hotel", :plain) }
+  if saved.currency != @terms.currency { return ("in another currency", :plain) }
   if after == before { return ("unchanged", :plain) }
   difference = shown((after - before).abs())
   if after > before { ("up {difference}", :bad) } else { ("down {difference}", :good) }
@@ -525,7 +525,7 @@ fn check_comparison(
 
   expect lines.any(line => line.text == "Saved: {shown(saved.lowest_price().units)} EUR")
   if case.ranking().first() is some((lowest, _)) {
-    (words, tone) = case.movement(saved, saved.lowest_price().units, lowest)
+    (words, tone) = case.movement(saved.terms, saved.lowest_price().units, lowest)
     expect lines.has(Line { text: "Now:   {shown(lowest)} {case.terms.currency}, {words}", tone })
   } else {
     expect lines.any(line => line.text.starts_with("Now: no quote."))
@@ -536,7 +536,7 @@ fn check_comparison(
     (was, now) = (arrangement.total().units, case.price_of(arrangement))
     expect comparison.reprice(saved, arrangement, case.terms)?.units == now
     (verdict, tone) = if now is some(price) {
-      (words, color) = case.movement(saved, was, price)
+      (words, color) = case.movement(saved.terms, was, price)
       ("now {shown(price)}, {words}", color)
     } else {
       (if is_same_hotel { "no longer possible" } else { "not possible at this hotel" }, Tone.bad)
@@ -690,7 +690,7 @@ test "a calendar's rows and summary match the model" (seed: u64, size: CalendarP
   arrivals = arrivals_of(case.terms.seasons)
   expected = arrivals.map(arrival => case.expected_on(arrival))
 
-  priced = Calendar(calendar.span_for(case.party, case.terms), case.price_list())
+  priced = Calendar(calendar.span_for(case.party, case.terms, none), case.price_list(), none)
   rows = priced.rows()
   expect rows.flat_map(row => row.span.first.through(row.span.last)) == arrivals
   expect rows.map(row => (row.span.arrivals(), row.cells.now.describe(), row.cells.rooms))
@@ -704,4 +704,85 @@ test "a calendar's rows and summary match the model" (seed: u64, size: CalendarP
   }
 
   expect priced.summary() == "{cents.size} of {arrivals.size} arrivals priced{range}"
+}
+
+fn Case.verdict(self, saved: Contract, was: Expected, now: Expected) -> (Text, Tone) {
+  is_same_hotel = saved.hotel == @terms.hotel
+  match (was.cents, now.cents) {
+    (none, none) => ("", :plain)
+    (some(before), some(after)) => @movement(saved, before, after)
+    (some(_), none) =>
+      (if is_same_hotel { "no longer possible" } else { "not possible at this hotel" }, :bad)
+    (none, some(_)) => if is_same_hotel {
+      ("newly possible", :good)
+    } else {
+      ("at another hotel", :plain)
+    }
+  }
+}
+
+// Returns what's said of each arrival.
+fn check_compared_calendar(seed: u64, size: Int, hotel: Name, currency: Name) -> List<Text> {
+  var rng = random.new(seed)
+  saved = random_case(edit rng, size)
+  var case = Case { ..saved, terms: Contract { ..saved.terms, hotel, currency } }
+  for _ in 0..=rng.below(3) { amend(edit rng, edit case.terms) }
+
+  // The seasons may move so far that the two contracts have no night in common.
+  shift = [0, 0, 0, -3, 2, 90][rng.below(6)]
+  for edit season in case.terms.seasons {
+    season = Season {
+      name: season.name,
+      first_night: Date.from_day_number(season.first_night.day_number() + shift),
+      last_night: Date.from_day_number(season.last_night.day_number() + shift),
+    }
+  }
+
+  arrivals = arrivals_of(saved.terms.seasons + case.terms.seasons)
+  sides = arrivals.map(arrival => (saved.expected_on(arrival), case.expected_on(arrival)))
+  expected =
+    sides.map(((was, now)) => (was.cell(), now.cell(), case.verdict(saved.terms, was, now)))
+
+  (now_list, was_list) = (case.price_list(), saved.price_list())
+  compared = Calendar(calendar.span_for(case.party, case.terms, saved.terms), now_list, was_list)
+  rows = compared.rows()
+  runs = expected.chunks_by(each => (each.0, each.1)).map(run => (Int(run.size), run[0]))
+  expect rows.flat_map(row => row.span.first.through(row.span.last)) == arrivals
+  expect rows.size == runs.size
+  for at, (count, (was, now, verdict)) in runs {
+    cells = rows[at].cells
+    expect rows[at].span.arrivals() == count and cells.was?.describe() == was
+    expect cells.now.describe() == now and (cells.change?.describe() else ("", :plain)) == verdict
+  }
+
+  verdicts = expected.map(((_, _, (words, _))) => words)
+  counts = ["up", "down", "unchanged", "newly possible", "no longer possible"].map(
+    words => "{verdicts.count(verdict => verdict.starts_with(words))} {words}"
+  )
+  expect compared.summary()
+    == if hotel == "Random" and currency == "EUR" {
+      counts.join(", ")
+    } else {
+      "Was: Random, in EUR. Now: {hotel}, in {currency}."
+    }
+
+  verdicts
+}
+
+test "a compared calendar matches the model, whatever the hotel and currency" (
+  seed: u64,
+  size: CalendarParty,
+) {
+  set_time_limit(120s)
+  _ = check_compared_calendar(seed, size, each("Random", "random"), each("EUR", "CHF"))
+}
+
+test "the drawn changes move arrivals in every way" {
+  set_time_limit(120s)
+  verdicts = List
+    .filled_by(100, seed => check_compared_calendar(u64(seed), 1 + seed % 4, "Random", "EUR"))
+    .flatten()
+  for words in ["up", "down", "unchanged", "newly possible", "no longer possible"] {
+    expect verdicts.count(verdict => verdict.starts_with(words)) >= 40
+  }
 }
