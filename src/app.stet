@@ -49,6 +49,8 @@ pub data App {
   saved_row: Size = 0,
   // The Calendar's row goes by a date, since its rows come and go.
   chosen_arrival: Date? = none,
+  // The quote whose contract the Calendar is comparing with the open one.
+  compared: Frozen<SavedQuote>? = none,
   last_comparison: Comparison? = none,
   dialog: Dialog? = none,
   notice: Notice? = none,
@@ -79,6 +81,12 @@ pub fn App.reload_contract(edit self) {
   @form.set_terms(terms)
 }
 
+// Another run may have deleted the quote that's being compared, or given its number to another.
+fn App.set_archive(edit self, take changed: Archive) {
+  if @compared is some(saved) and not changed.quotes.has(saved.value) { @compared = none }
+  @archive = Frozen.of(changed)
+}
+
 pub fn App.save_quote(edit self, now: Moment) {
   :quoted(quoted) = @form.outcome else {
     @notice = :failed("There's no quote to save.")
@@ -92,7 +100,7 @@ pub fn App.save_quote(edit self, now: Moment) {
 
   @notice = :done("Saved as quote {changed.quotes[changed.quotes.size - 1].number}.")
   @saved_row = 0
-  @archive = Frozen.of(changed)
+  @set_archive(changed)
 }
 
 pub fn App.delete_quote(edit self, unwanted: SavedQuote) {
@@ -107,13 +115,20 @@ pub fn App.delete_quote(edit self, unwanted: SavedQuote) {
     :failed("Quote {unwanted.number} has been changed or removed, so nothing was deleted.")
   }
 
-  @archive = Frozen.of(changed)
+  @set_archive(changed)
 }
 
 pub fn App.fill_form_from(edit self, saved: Quote) {
   @form = Form(@form.terms, saved.party, saved.stay)
   @page = :form
   @notice = :done("These are the saved party and dates, at today's prices.")
+}
+
+pub fn App.compare_on_calendar(edit self, saved: SavedQuote) {
+  @form = Form(@form.terms, saved.quote.party, saved.quote.stay)
+  @compared = Frozen.of(saved)
+  @chosen_arrival = none
+  @page = :calendar
 }
 
 // A comparison runs a search, so it's kept while it's being scrolled.
@@ -127,14 +142,21 @@ pub fn App.comparison_for(edit self, saved: Quote) -> Report {
   report
 }
 
+fn App.inquiry_under(self, terms: Contract) -> Frozen<Inquiry> {
+  Frozen.of(Inquiry { terms, party: @form.party, nights: @form.stay.nights() })
+}
+
+// For Now, and then for Was if it's comparing.
 fn App.inquiries(self) -> List<Frozen<Inquiry>> {
-  [Frozen.of(Inquiry { terms: @form.terms, party: @form.party, nights: @form.stay.nights() })]
+  now = @inquiry_under(@form.terms)
+  if @compared is some(saved) { [now, @inquiry_under(saved.quote.terms)] } else { [now] }
 }
 
 // The form's calendar, as far as it's been priced. Asking for it is what starts the pricing.
 pub fn App.calendar(self) -> Calendar {
-  span = calendar.span_for(@form.party, @form.terms, none)
-  Calendar(span, Pricer.ask(@inquiries())[0], none)
+  span = calendar.span_for(@form.party, @form.terms, @compared?.quote.terms)
+  lists = Pricer.ask(@inquiries())
+  Calendar(span, lists[0], lists.get(1))
 }
 
 pub fn App.stop_outdated_pricing(self) { Pricer.stop_all_but(@inquiries()) }

@@ -3,6 +3,7 @@ import json
 import random
 import system { FakeDisk }
 import tasks
+import extra/tui
 import ./archive { Archive, SavedQuote }
 import ./contract { Contract, Rate, RoomType, Season }
 import ./fixtures
@@ -594,6 +595,108 @@ test "a calendar is priced once it's opened, and again only after a change that 
   expect planner.press("5").contains("0 of 214 arrivals done") and Pricer.next_job() is not none
   _ = planner.press("1>")
   expect Pricer.next_job() is none
+}
+
+test "comparing shows the arrivals that went up, and both sides follow the party" {
+  set_time_limit(120s)
+  var planner = Planner()
+  _ = planner.press("{add_family}{set_dates("2027-07-17", "7")}sx>")
+  saved_file = copy Fs.files["quotes.json"]
+  amend_contract("07-09", "07-02")
+  amend_contract("07-10", "07-03")
+  screen = planner.press_and_wait("r3c")
+  expect screen.contains("Party of 3, 7 nights, compared with quote 1")
+  expect screen.contains("12 up, 0 down, 196 unchanged, 0 newly possible, 0 no longer possible")
+  expect planner.calendar_rows().has("06-27 06-27 1,072.50 1,141.25 up 68.75")
+  expect planner.calendar_rows().has("07-02 07-03 1,072.50 1,485.00 up 412.50")
+
+  expect planner.press("1").contains("Arrive Sat 2027-07-17")
+  _ = planner.press_and_wait("{end}x5")
+  expect planner.calendar_rows().has("07-02 07-03 792.00 1,104.00 up 312.00")
+  expect planner.press("c").contains("208 of 214 arrivals priced, from 576.00 to 1,104.00")
+  expect Fs.files["quotes.json"] == saved_file
+}
+
+// Saves the family under the sample, makes these edits to it, and compares.
+fn compare_after(edits: [(Str, Str)]) -> Planner {
+  var planner = Planner()
+  _ = planner.press("{add_family}s")
+  for (part, replacement) in edits { amend_contract(part, replacement) }
+  _ = planner.press_and_wait("r3c")
+  planner
+}
+
+fn Planner.style_of(edit self, words: Str) -> tui.Style? {
+  frame = @session.render((edit provider) => with ui.View = edit provider { show(edit @app) })
+  frame.runs().flatten().last_where(run => run.text.contains(words))?.style
+}
+
+test "a comparison covers the arrivals of both contracts" {
+  var planner = compare_after([("04-01", "04-08"), ("10-31", "11-03")])
+  expect planner.press(down)
+    .contains("0 up, 0 down, 201 unchanged, 3 newly possible, 7 no longer possible")
+  expect planner.style_of("no longer possible") == styles.bad
+  rows = planner.calendar_rows()
+  expect rows[0] == "04-01 04-07 624.00 no season no longer possible"
+  expect rows.last_items(2)
+    == ["10-26 10-28 no season 624.00 newly possible", "10-29 11-03 no season no season"]
+}
+
+test "only Now follows a reload, and another hotel's prices aren't counted as changes" {
+  var planner = compare_after([("52", "50")])
+  expect planner.calendar_rows()[0] == "04-01 05-22 624.00 600.00 down 24.00"
+  expect planner.style_of("down") == styles.good
+  amend_contract("Miramar", "Alpenblick")
+  screen = planner.press_and_wait("r")
+  expect screen.contains("Was: Hotel Miramar, in EUR. Now: Hotel Alpenblick, in EUR.")
+  expect not screen.contains("unchanged") and planner.style_of("at another hotel") == styles.plain
+  expect planner.calendar_rows()[0] == "04-01 05-22 624.00 600.00 at another hotel"
+}
+
+test "comparing lasts until that very quote leaves the list" {
+  var planner = Planner()
+  expect planner.press("{add_family}s3c>s3\r3xy5").contains("8 nights, compared with quote 1")
+  if each(true, false) {
+    _ = planner.press("3xy")
+  } else {
+    _ = Fs.files.swap_remove("quotes.json")
+    expect planner.press("s").contains("Saved as quote 1.")
+  }
+
+  screen = planner.press("5")
+  expect screen.contains("From To Price Rooms") and not screen.contains("compared")
+}
+
+test "the calendar's dates and amounts are whole at 80 columns, up to the largest" {
+  set_time_limit(120s)
+  rate = money.Money(10.pow(each(0..10)))
+  season = Season {
+    name: "All",
+    first_night: fixtures.date("2027-04-01"),
+    last_night: fixtures.date("2030-04-04"),
+  }
+
+  rates: Map<Text, Rate> =
+    Map.of_pairs([("All", Rate { per_person: rate, single_supplement: rate })])
+  var terms = Contract {
+    hotel: "Dear",
+    currency: "EUR",
+    adult_age: 18,
+    seasons: [season],
+    rooms: [RoomType { name: "Single 山", available: 8, beds: 1, rates }],
+  }
+
+  var planner = start_on(terms)
+  (was, half) = (money.format(rate * 16 * 1099), money.format(rate * 8 * 1099))
+  plain = planner.press_and_wait("{"a\r30\r".repeat(8)}{set_dates("2027-04-01", "1099")}s5")
+  expect plain.contains("2027-04-01 2027-04-02 {was} Single 山 + ") and plain.contains("… │")
+  expect plain.count(was) == 3
+
+  terms.rooms[0].rates["All"].single_supplement = 0
+  Fs.files["hotel.json"] = json.encode(terms).into_bytes()
+  compared = planner.press_and_wait("r3c")
+  expect compared.contains("2027-04-01 2027-04-02 {was} {half} ")
+  expect compared.contains(" down {half} │") and not compared.contains("…")
 }
 
 type Choices = List<u8> where it.size <= 40

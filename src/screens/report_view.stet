@@ -11,7 +11,7 @@ const scrollbar_width = 1
 type Sideways { columns: Size = 0 }
 Sideways is Bytes
 
-table style_of(tone: Tone) -> Style {
+pub table style_of(tone: Tone) -> Style {
   :plain   => styles.plain
   :heading => styles.heading
   :muted   => styles.muted

@@ -110,5 +110,6 @@ pub fn show(edit app: App) {
   })
 
   if ui.is_pressed(:enter, help: "put on the form") { app.fill_form_from(saved.quote) }
+  if ui.is_pressed(:char('c'), help: "compare every arrival") { app.compare_on_calendar(saved) }
   if ui.is_pressed(:char('x'), help: "delete") { app.dialog = :delete(saved) }
 }
