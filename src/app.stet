@@ -5,6 +5,7 @@ import ./calendar { Calendar }
 import ./comparison
 import ./contract { Contract }
 import ./entry { StayEntry, TravelerEntry }
+import ./export
 import ./form { Form }
 import ./party { Position }
 import ./pricer { Pricer }
@@ -169,4 +170,23 @@ pub fn App.open_form_at(edit self, arrival: Date) {
 
   @form.set_stay(moved)
   @page = :form
+}
+
+pub fn App.export_calendar(edit self) {
+  shown = @calendar() catch _ {
+    @notice = :failed("Can't export the calendar, since it has no rows.")
+    return
+  }
+
+  if not shown.is_finished() {
+    @notice = :failed("Can't export the calendar until it's finished.")
+    return
+  }
+
+  @storage.write_export(export.to_csv(shown)) catch e {
+    @notice = :failed("Couldn't export the calendar. {e.message}")
+    return
+  }
+
+  @notice = :done("Exported the calendar to {@storage.export_file.display()}.")
 }

@@ -102,6 +102,17 @@ pub fn change_between(
   }
 }
 
+// The new price less the old, if the two can be compared.
+pub fn Change.difference(self) -> Money? {
+  match self {
+    :up(rise) => rise
+    :down(fall) => -fall
+    :unchanged => Money(0)
+    :other_hotel | :other_currency | :newly_possible | :no_longer_possible | :not_possible_here =>
+      none
+  }
+}
+
 pub fn Change.describe(self) -> (Text, Tone) {
   match self {
     :up(rise) => ("up {money.format(rise)}", :bad)

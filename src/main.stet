@@ -1,4 +1,4 @@
-// holiday-quote [CONTRACT] [--quotes FILE]
+// holiday-quote [CONTRACT] [--quotes FILE] [--export FILE]
 //
 // A form that finds the cheapest ways for a party to share a hotel's rooms.
 import cli
@@ -17,9 +17,12 @@ import ./view
 data Options {
   contract: cli.File?,
   quotes: cli.File?,  // keep saved quotes here, in place of quotes.json
+  export: cli.File?,  // export the calendar here, in place of calendar.csv
 }
 
-Options is cli.Cli { contract as "CONTRACT", quotes as "--quotes FILE" }
+Options is cli.Cli {
+  contract as "CONTRACT", quotes as "--quotes FILE", export as "--export FILE"
+}
 
 // How long the program has to finish after a signal such as SIGTERM.
 const time_to_stop = 5s
@@ -46,6 +49,7 @@ fn main() -> u8 {
   files = Storage {
     contract_file: options.contract?.path(),
     quotes_file: options.quotes?.path() else "quotes.json",
+    export_file: options.export?.path() else "calendar.csv",
   }
 
   var app = App.open(files) catch e {

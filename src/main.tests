@@ -52,6 +52,15 @@ test "--quotes chooses where quotes are saved" {
   expect main() == 0 and Fs.files.keys() == ["summer.json"]
 }
 
+test "the calendar fills in by itself, and --export chooses where it goes" {
+  run_as_written()
+  is_named = each(true, false)
+  if is_named { Env.arguments = ["--export", "summer.csv"] }
+  Stdin.after(1s, "a\r30\r5")
+  Stdin.after(1m, "eq")
+  expect main() == 0 and Fs.files.keys() == [if is_named { "summer.csv" } else { "calendar.csv" }]
+}
+
 // Saves a quote with these keys, and changes the first place in the file that has `part`. Then the
 // program has to refuse to start.
 fn check_edit_is_refused(keys: Str, part: Str, replacement: Str) {

@@ -1,5 +1,6 @@
 // Compares quotes with a slow model that lists every way of sharing rooms and prices each night by
 // itself. It's written from the rules in README.md, and shares only types with the program.
+import csv
 import json
 import random
 import time { Date }
@@ -10,6 +11,7 @@ import ./breakdown
 import ./calendar { Calendar }
 import ./comparison
 import ./contract { Age, ChildDiscount, Contract, Name, Names, Offer, Rate, RoomType, Season }
+import ./export
 import ./fares { Fare }
 import ./fixtures { date, finished_list, party_aged, report_lines }
 import ./form { Outcome }
@@ -681,12 +683,26 @@ fn Case.price_list(self) -> PriceList {
   finished_list(Inquiry { terms: @terms, party: @party, nights: @stay.nights() })
 }
 
+fn exported(cents: Int?) -> Text { shown(cents else return "").replace(",", "") }
+
+fn Case.exported_line(self, arrival: Date, now: Expected) -> List<Text> {
+  [
+    "{arrival}",
+    "{@night_dates().size}",
+    exported(now.cents),
+    @terms.currency,
+    now.rooms,
+    now.reason,
+  ]
+}
+
 type CalendarParty = Int where 1 <= it <= 4
 
-test "a calendar's rows and summary match the model" (seed: u64, size: CalendarParty) {
+test "a calendar's rows, summary and export match the model" (seed: u64, size: CalendarParty) {
   set_time_limit(120s)
   var rng = random.new(seed)
-  case = random_case(edit rng, size)
+  var case = random_case(edit rng, size)
+  case.terms.currency = ["EUR", "a,b", `"a"`, "a\nb", "a\r\nb", "=€ "][rng.below(6)]
   arrivals = arrivals_of(case.terms.seasons)
   expected = arrivals.map(arrival => case.expected_on(arrival))
 
@@ -704,6 +720,8 @@ test "a calendar's rows and summary match the model" (seed: u64, size: CalendarP
   }
 
   expect priced.summary() == "{cents.size} of {arrivals.size} arrivals priced{range}"
+  expect csv.rows(export.to_csv(priced), ',')[1..]
+    == List.filled_by(arrivals.size, at => case.exported_line(arrivals[at], expected[at]))
 }
 
 fn Case.verdict(self, saved: Contract, was: Expected, now: Expected) -> (Text, Tone) {
@@ -756,6 +774,20 @@ fn check_compared_calendar(seed: u64, size: Int, hotel: Name, currency: Name) ->
   }
 
   verdicts = expected.map(((_, _, (words, _))) => words)
+  lines = csv.rows(export.to_csv(compared), ',')
+  expect lines.size == arrivals.size + 1
+  for at, (was, now) in sides {
+    is_comparable = verdicts[at].cut(' ').0 is "up" | "down" | "unchanged"
+    change: Int? = if is_comparable and (was.cents, now.cents) is (some(before), some(after)) {
+      after - before
+    } else {
+      none
+    }
+
+    expect lines[at + 1]
+      == case.exported_line(arrivals[at], now) + [exported(was.cents), "EUR", exported(change)]
+  }
+
   counts = ["up", "down", "unchanged", "newly possible", "no longer possible"].map(
     words => "{verdicts.count(verdict => verdict.starts_with(words))} {words}"
   )

@@ -1,4 +1,5 @@
 // The program's files.
+import file_details
 import io
 import json
 import ./archive { Archive, NoNumbersLeft }
@@ -6,7 +7,7 @@ import ./audit
 import ./contract { Contract }
 
 // With no contract file, the sample that's built in is used.
-pub data Storage { contract_file: Path?, quotes_file: Path }
+pub data Storage { contract_file: Path?, quotes_file: Path, export_file: Path }
 
 pub data StorageError { message: Text }
 
@@ -83,4 +84,26 @@ pub fn Storage.change_archive<T>(
   }
 
   (archive, answer else panic("an update that succeeds has made its change"))
+}
+
+// Whether writing to `path` would write `file`, which may not be there yet.
+fn leads_to(path: Path, file: Path) -> Bool {
+  if io.stat(path) is not none or io.stat(file) is not none { return io.is_same_file(path, file) }
+  io.is_within(file_details.resolve_link(path), file_details.resolve_link(file))
+}
+
+pub fn Storage.write_export(self, contents: Str) {
+  {
+    if @contract_file is some(path) and leads_to(@export_file, path) {
+      fail StorageError { message: "{@export_file.display()} is the contract." }
+    }
+
+    if leads_to(@export_file, @quotes_file) {
+      fail StorageError { message: "{@export_file.display()} is the quotes file." }
+    }
+
+    io.save(@export_file, contents)
+  } catch io.Error(e) {
+    fail StorageError { message: "{e.unquoted()}" }
+  }
 }

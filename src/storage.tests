@@ -1,3 +1,4 @@
+import file_details
 import random
 import sim
 import system { FakeDisk }
@@ -7,7 +8,9 @@ import ./quote { Quote }
 
 with Fs, Disk, FileInfo, FileControl = FakeDisk.new()
 
-fn files() -> Storage { Storage { contract_file: none, quotes_file: "quotes.json" } }
+fn files() -> Storage {
+  Storage { contract_file: none, quotes_file: "quotes.json", export_file: "calendar.csv" }
+}
 
 fn save_stay_of(nights: Int) {
   quoted = Quote(Contract.sample(), party_aged([40]), stay_from("2027-06-01", nights))
@@ -61,4 +64,40 @@ test "if a damaged quote is still JSON, the refusal gives that quote's number" (
       }
     }
   }
+}
+
+test "whatever fails, an export replaces its file whole or leaves it as it was" {
+  later = "later\n".repeat(1000)
+  files().write_export("earlier")
+  is_written = simulate(() => sim.with_crashes(() => {
+    files().write_export(later) catch _ { return false }
+    true
+  }))
+
+  Disk.restart(Sim.below(9))
+  contents = io.read_text("calendar.csv")
+  expect contents == later or (contents == "earlier" and not is_written)
+}
+
+test "an export never goes to the contract or the quotes file, by any name, even if that's missing" {
+  is_there = each(true, false)
+  if is_there { io.save("kept.json", "kept") }
+  io.make_folders("sub")
+  file_details.make_symlink("kept.json", "link")
+  var names: List<Path> = [
+    "kept.json", "./kept.json", "sub/../kept.json", "/here/kept.json", "link",
+  ]
+  if is_there {
+    file_details.make_hard_link("kept.json", "twin")
+    names.push("twin")
+  }
+
+  for export_file in names {
+    over_quotes = Storage { ..files(), quotes_file: "kept.json", export_file }
+    over_contract = Storage { ..files(), contract_file: "kept.json", export_file }
+    expect over_quotes.write_export("new") fails StorageError { .. }
+    expect over_contract.write_export("new") fails StorageError { .. }
+  }
+
+  expect if is_there { io.read_text("kept.json") == "kept" } else { not io.exists("kept.json") }
 }

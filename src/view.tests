@@ -33,9 +33,9 @@ with Fs, Disk, FileInfo, FileControl = disk_with_contract()
 
 type Planner { app: App, session: ui.Session }
 
-fn Planner.new() -> Planner {
+fn Planner.new(export_file: Path = "calendar.csv") -> Planner {
   Planner {
-    app: App.open(Storage { contract_file: "hotel.json", quotes_file: "quotes.json" }),
+    app: App.open(Storage { contract_file: "hotel.json", quotes_file: "quotes.json", export_file }),
     session: ui.Session.new((80, 24)),
   }
 }
@@ -697,6 +697,69 @@ test "the calendar's dates and amounts are whole at 80 columns, up to the larges
   compared = planner.press_and_wait("r3c")
   expect compared.contains("2027-04-01 2027-04-02 {was} {half} ")
   expect compared.contains(" down {half} │") and not compared.contains("…")
+}
+
+fn Planner.export(edit self) -> List<Text> {
+  expect @press("e").contains("Exported the calendar to calendar.csv.")
+  Fs.files["calendar.csv"].utf8_lossy().lines().map(line => Text(line))
+}
+
+test "an export has a line for each arrival, with its names quoted" {
+  amend_contract("Triple", `Triple, \"sea\"`)
+  var planner = Planner()
+  _ = planner.press_and_wait("{add_family}5")
+  lines = planner.export()
+  expect lines.size == 215 and lines[0] == "arrival,nights,price,currency,rooms,reason"
+  expect lines.has(`2027-07-17,7,1485.00,EUR,"Triple, ""sea""",`)
+  expect lines[214] == "2027-10-31,7,,EUR,,no season"
+}
+
+test "a comparison's export adds what it was, and the change" {
+  var planner = compare_after([("04-01", "04-08"), ("10-31", "11-03")])
+  lines = planner.export()
+  expect lines.size == 218
+  expect lines[0] == "arrival,nights,price,currency,rooms,reason,was,was_currency,change"
+  expect lines[1] == "2027-04-01,7,,EUR,,no season,624.00,EUR,"
+  expect lines[8] == "2027-04-08,7,624.00,EUR,Triple,,624.00,EUR,0.00"
+  expect lines.has("2027-10-26,7,624.00,EUR,Triple,,,EUR,")
+}
+
+test "an exported fall is negative, and another hotel's price has no change" {
+  var planner = compare_after([("52", "50")])
+  expect planner.export()[1] == "2027-04-01,7,600.00,EUR,Triple,,624.00,EUR,-24.00"
+  amend_contract("Miramar", "Alpenblick")
+  _ = planner.press_and_wait("r")
+  expect planner.export()[1] == "2027-04-01,7,600.00,EUR,Triple,,624.00,EUR,"
+}
+
+test "nothing is exported with no rows, or until the present calendar is finished" {
+  var planner = Planner()
+  expect planner.press("5e").contains("since it has no rows")
+  _ = planner.press("1aCy\r11\r5")
+  price_some_arrivals(213)
+  expect planner.press("e").contains("until it's finished")
+  price_some_arrivals(1)
+  expect planner.press(">e").contains("until it's finished")
+  amend_contract("2027-10-31", "2030-04-05")
+  expect planner.press("re").contains("since it has no rows")
+  expect not Fs.files.has("calendar.csv")
+}
+
+test "an export over the quotes is refused, and they still open" {
+  var planner = Planner("./quotes.json")
+  _ = planner.press_and_wait("{add_family}s5")
+  expect planner.press("e")
+    .contains("Couldn't export the calendar. ./quotes.json is the quotes file.")
+  expect quotes_on_disk().size == 1
+}
+
+test "an export that fails says so, and leaves the earlier one" {
+  var planner = Planner()
+  _ = planner.press_and_wait("aCy\r11\r5")
+  Fs.files["calendar.csv"] = copy "earlier".bytes
+  Fs.free_bytes = 100
+  expect planner.press("e").contains("Couldn't export the calendar. calendar.csv: ")
+  expect Fs.files["calendar.csv"] == "earlier"
 }
 
 type Choices = List<u8> where it.size <= 40

@@ -124,6 +124,7 @@ pub fn show(edit app: App) {
     }
   }
 
+  if ui.is_pressed(:char('e'), help: "export") { app.export_calendar() }
   if app.compared is not none and ui.is_pressed(:char('c'), help: "stop comparing") {
     app.compared = none
   }
