@@ -14,6 +14,14 @@ pub data Span { first: Date, last: Date }
 
 pub fn Span.arrivals(self) -> Int { @last.day_number() - @first.day_number() + 1 }
 
+spec fn Span.has(self, day: Int) -> Bool { @first.day_number() <= day <= @last.day_number() }
+
+spec fn Span.covers(self, terms: Contract) -> Bool {
+  every season in terms.seasons {
+    @has(season.first_night.day_number()) and @has(season.last_night.day_number())
+  }
+}
+
 pub type NoCalendar = nobody | too_many(arrivals: Int)
 
 pub fn NoCalendar.message(self) -> Text {
@@ -25,6 +33,11 @@ pub fn NoCalendar.message(self) -> Text {
 
 // The arrivals that a calendar covers. If it's comparing, there are two contracts.
 pub fn span_for(party: Party, terms: Contract, saved_terms: read Contract?) -> Span {
+  claim (fails NoCalendar.nobody) == party.travelers.is_empty()
+  claim if fails NoCalendar.too_many(arrivals) { arrivals > 1100 }
+  claim if succeeds { result.arrivals() <= 1100 and result.covers(terms) }
+  claim if succeeds and saved_terms is some(saved) { result.covers(saved) }
+
   if party.travelers.is_empty() { fail NoCalendar.nobody }
   var span = Span { first: terms.earliest_night(), last: terms.latest_night() }
   if saved_terms is some(saved) {
@@ -54,6 +67,12 @@ pub fn Arrival.change(self) -> Change? {
 // What the page shows of an arrival. A comparison has no rooms, so they don't split its rows.
 pub data Cells { now: Answer, rooms: Text = "", was: Answer? = none, change: Change? = none }
 
+spec fn Cells.are_for(self, arrival: Arrival) -> Bool {
+  @now == arrival.now.answer
+    and @was == arrival.was?.answer
+    and (arrival.was is not none or @rooms == arrival.now.rooms)
+}
+
 fn Arrival.cells(self) -> Cells {
   was = @was else return Cells { now: @now.answer, rooms: @now.rooms }
   Cells { now: @now.answer, was: was.answer, change: @change() }
@@ -63,8 +82,19 @@ pub data Row { span: Span, cells: Cells }
 
 // `done` has the arrivals that have been priced so far, from the first.
 pub type Calendar { pub readonly span: Span, pub readonly done: List<Arrival> }
+  claim every at, arrival in @done {
+    arrival.now.arrival.day_number() == @span.first.day_number() + at
+  }
+  claim every at, arrival in @done {
+    if arrival.was is some(was) { was.arrival.day_number() == @span.first.day_number() + at }
+  }
 
 pub fn Calendar.new(span: Span, now: PriceList, was: read PriceList?) -> Calendar {
+  claim result.span == span
+  claim every arrival in result.done {
+    arrival.now.inquiry == now.inquiry and arrival.was?.inquiry == was?.inquiry
+  }
+
   days = now.days_between(span.first, span.last)
   saved = was else return Calendar { span, done: days.map(day => Arrival { now: day, was: none }) }
   saved_days = saved.days_between(span.first, span.last)
@@ -77,9 +107,33 @@ pub fn Calendar.new(span: Span, now: PriceList, was: read PriceList?) -> Calenda
 
 pub fn Calendar.is_finished(self) -> Bool { @done.size == @span.arrivals() }
 
+spec fn are_rows_of(rows: [Row], arrivals: [Arrival], start: Int) -> Bool {
+  (every day: Int {
+    rows.count(row => row.span.has(day))
+      == (if start <= day < start + arrivals.size { 1 } else { 0 })
+  })
+    and every row in rows {
+      every at, arrival in arrivals {
+        if row.span.has(start + at) { row.cells.are_for(arrival) }
+      }
+    }
+}
+
 pub fn Calendar.rows(self) -> List<Row> {
+  // Each arrival is in exactly one row, which shows its cells, and the rows have no other dates.
+  claim are_rows_of(result, @done, @span.first.day_number())
+  claim every at in 1..result.size { result[at - 1].cells != result[at].cells }
+
   var rows = List<Row>()
-  for arrival in @done {
+  spec start = @span.first.day_number()
+  for at, arrival in @done {
+    invariant are_rows_of(rows, @done[..at], start)
+    invariant every row in rows {
+      row.span.first.day_number() <= row.span.last.day_number() < start + at
+    }
+
+    invariant if rows.size > 0 { rows[rows.size - 1].span.last.day_number() == start + at - 1 }
+
     (date, cells) = (arrival.now.arrival, arrival.cells())
     if rows.size > 0 and rows[rows.size - 1].cells == cells {
       rows[rows.size - 1].span.last = date

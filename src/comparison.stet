@@ -90,6 +90,18 @@ pub fn change_between(
   terms: Contract,
   after: Money?,
 ) -> Change? {
+  claim (result is none) == (before is none and after is none)
+  claim (result is some(:up(_) | :down(_) | :unchanged))
+    == (before is not none
+      and after is not none
+      and saved_terms.hotel == terms.hotel
+      and saved_terms.currency == terms.currency)
+  claim if result?.difference() is some(amount) { before is some(was) and after == was + amount }
+  claim (result is some(:newly_possible))
+    == (before is none and after is not none and saved_terms.hotel == terms.hotel)
+  claim (result is some(:no_longer_possible))
+    == (before is not none and after is none and saved_terms.hotel == terms.hotel)
+
   match (before, after) {
     (some(was), some(now)) => change(saved_terms, was, terms, now)
     (some(_), none) => loss(saved_terms, terms)
@@ -104,6 +116,8 @@ pub fn change_between(
 
 // The new price less the old, if the two can be compared.
 pub fn Change.difference(self) -> Money? {
+  claim (result is not none) == (self is :up(_) | :down(_) | :unchanged)
+
   match self {
     :up(rise) => rise
     :down(fall) => -fall

@@ -64,11 +64,17 @@ pub Contract is Json
 
 // The seasons may be listed in any order.
 pub fn Contract.earliest_night(self) -> Date {
+  claim any season in @seasons { season.first_night == result }
+  claim every season in @seasons { result.day_number() <= season.first_night.day_number() }
+
   (@seasons.min_by(season => season.first_night.day_number())
     else panic("there's a season")).first_night
 }
 
 pub fn Contract.latest_night(self) -> Date {
+  claim any season in @seasons { season.last_night == result }
+  claim every season in @seasons { season.last_night.day_number() <= result.day_number() }
+
   (@seasons.max_by(season => season.last_night.day_number())
     else panic("there's a season")).last_night
 }

@@ -27,6 +27,8 @@ fn cells(arrival: Arrival) -> List<Text> {
 }
 
 pub fn to_csv(finished: Calendar) -> Text {
+  proved require finished.is_finished()
+
   is_comparing = finished.done.any(arrival => arrival.was is not none)
   var writer = csv.Writer.for_programs(',', :lf)
   writer.write_row(if is_comparing { compared_heading } else { heading })

@@ -48,6 +48,13 @@ fn room_types(arrangement: Arrangement) -> Text {
 
 // The form's answer, and the rooms of its first arrangement, which are blank if there's none.
 fn ask_form(inquiry: Inquiry, arrival: Date) -> (Answer, Text) {
+  claim if Stay.starting(arrival, inquiry.nights) is some(stay) {
+    match form.Form(inquiry.terms, inquiry.party, stay).outcome {
+      :quoted(quoted) => result.0 == :priced(quoted.arrangements[0].total())
+      :refused(reason) => result.0 == :refused(shortened(reason))
+    }
+  }
+
   stay = Stay.starting(arrival, inquiry.nights) else return (:refused(:no_season), "")
   match form.outcome_of(inquiry.terms, inquiry.party, stay) {
     :quoted(quoted) => (:priced(quoted.lowest_price()), room_types(quoted.arrangements[0]))
@@ -62,14 +69,22 @@ pub type Day {
   pub readonly answer: Answer,
   pub readonly rooms: Text,
 }
+  claim (@answer, @rooms) == ask_form(@inquiry.value, @arrival)
 
 pub fn Day.new(inquiry: Frozen<Inquiry>, arrival: Date) -> Day {
+  claim result.inquiry == inquiry and result.arrival == arrival
+
   (answer, rooms) = ask_form(inquiry.value, arrival)
   Day { inquiry, arrival, answer, rooms }
 }
 
 // The arrivals that have been priced so far, from the contract's earliest night to its latest.
 pub type PriceList { pub readonly inquiry: Frozen<Inquiry>, days: List<Day> = [] }
+  // No day is left over from another inquiry, or stands in another date's place.
+  claim every at, day in @days {
+    day.inquiry == @inquiry
+      and day.arrival.day_number() == @inquiry.terms.earliest_night().day_number() + at
+  }
 
 pub fn PriceList.new(inquiry: Frozen<Inquiry>) -> PriceList { PriceList { inquiry } }
 
@@ -86,10 +101,20 @@ pub fn PriceList.add(edit self, day: Day) {
 
 // The days from `first` to `last`, up to the first that's still to be priced.
 pub fn PriceList.days_between(self, first: Date, last: Date) -> List<Day> {
+  claim every at, day in result {
+    day.inquiry == @inquiry and day.arrival.day_number() == first.day_number() + at
+  }
+
+  claim if @next_arrival() is none {
+    result.size == max(last.day_number() - first.day_number() + 1, 0)
+  }
+
   earliest = @inquiry.terms.earliest_night().day_number()
   latest = @inquiry.terms.latest_night().day_number()
   var days = List<Day>()
   for number in first.day_number()..last.day_number() + 1 {
+    invariant days.size == number - first.day_number()
+
     if earliest <= number <= latest {
       days.push(@days.get(number - earliest) else break)
     } else {

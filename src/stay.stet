@@ -18,6 +18,9 @@ pub fn Stay.between(arrival: Date, departure: Date) -> Stay? {
 
 // Returns none if it would end after the last date that there is.
 pub fn Stay.starting(arrival: Date, nights: Positive) -> Stay? {
+  claim (result is none) == (arrival.plus_days(nights) is none)
+  claim if result is some(stay) { stay.arrival == arrival and stay.nights() == nights }
+
   Stay.between(arrival, try arrival.plus_days(nights))
 }
 
