@@ -97,7 +97,37 @@ fn quote_eight_for_a_year() {
   })
 }
 
+fn export_the_longest_calendar() {
+  io.save("hotel.json", sample.replace("2027-10-31", "2030-04-04"))
+  with_program((edit desk) => {
+    desk.press("{"a\r30\r".repeat(8)}5", "1,094 of 1,100 arrivals priced")
+    desk.press("e", "Exported the calendar to calendar.csv.")
+  })
+
+  if io.read_text("calendar.csv").count("\n") != 1101 {
+    panic("the export doesn't have every arrival")
+  }
+}
+
+// These calendars would take minutes, which is far longer than any key here is given, q included.
+fn work_and_quit_during_a_calendar() {
+  io.save("hotel.json", large_contract().replace("2027-12-30", "2029-12-30"))
+  with_program((edit desk) => {
+    desk.press("a\r30\r".repeat(8), "Party of 8")
+    desk.press("5", "4,800.00")
+    desk.press("e", "until it's finished")
+    desk.press("1x5", "Party of 7, 7 nights")
+    desk.press("", "4,200.00")
+    screen = desk.screen.frame(0).text()
+    if screen.contains("4,800.00") or not screen.contains("of 1,095 arrivals done") {
+      panic("it isn't pricing just the seven: {screen}")
+    }
+  })
+}
+
 fn main() {
   compare_across_runs()
   quote_eight_for_a_year()
+  export_the_longest_calendar()
+  work_and_quit_during_a_calendar()
 }
