@@ -776,3 +776,15 @@ test "no keys make the screen panic, at any size" (choices: Choices, columns: u8
     _ = planner.press("")
   }
 }
+
+test "a comparison can be moved through and opened on the form, however small the screen" {
+  set_time_limit(120s)
+  var planner = compare_after([("52", "50")])
+  for size in [(0, 0), (1, 1), (5, 24), (80, 5), (30, 10)] {
+    planner.session.resize(size)
+    _ = planner.press("{down}{end}")
+  }
+
+  _ = planner.press("\r")
+  expect planner.app.page is :form and planner.app.form.stay.arrival == fixtures.date("2027-10-26")
+}
