@@ -2,7 +2,7 @@
 
 A full-screen form for testing a hotel contract. Enter a party of up to eight and their dates, and it
 shows the five cheapest ways to share the rooms, each with its price night by night. Save the quote,
-change the contract, and it shows what the change did.
+change the contract, and it shows what the change did, on that date or on every arrival date.
 
     stet build
     tmp/main                            # try it on the built-in sample
@@ -24,13 +24,31 @@ apart only by their exact names, so a hotel that's been renamed counts as anothe
 
 | Where | Keys |
 |-|-|
-| Every page | `1` to `4` choose the page, Tab the panel, and the arrows a row. `s` saves the quote, `r` reloads the contract, Esc goes back and `q` quits. |
+| Every page | `1` to `5` choose the page, Tab the panel, and the arrows a row. `s` saves the quote, `r` reloads the contract, Esc goes back and `q` quits. |
 | 1 Form | `a` adds a traveler. `d` sets the dates, `[` `]` move them by a day, and `<` `>` change the number of nights. |
 | … on a traveler | Enter edits, `+` `-` change the age, and `x` removes. `w` lists the others: `t` must share, `a` must stay apart, `e` either way. |
 | … on an arrangement | Enter shows its nights. |
 | 2 Nights | Space goes to the next arrangement. Left and Right scroll a wide table. |
-| 3 Saved | Compares a saved quote with today's contract. Enter puts its party and dates on the form, and `x` deletes it. |
+| 3 Saved | Compares a saved quote with today's contract. Enter puts its party and dates on the form, `c` does that and compares it on the Calendar, and `x` deletes it. |
 | 4 Contract | Shows the terms as the program has read them. |
+| 5 Calendar | Enter opens the form at the row's first arrival, and `<` `>` change the number of nights. `e` exports it, and `c` stops comparing. |
+
+## The calendar
+It prices the form's party, wishes and nights for every arrival from the contract's earliest night to
+its latest. Arrivals in a row with the same price and rooms, or the same reason for having none, make
+one row. **There's no calendar of over 1,100 arrivals.**
+
+After `c` on Saved, each arrival has Was, under that quote's copy of the contract, Now, under the open
+one, and the change. The arrivals, and their limit, then run from the earliest night of either contract
+to the latest of either. If the amounts are too wide for one line, each row takes two.
+
+The sample fills at once. A large contract is priced in the background, on all cores, while the page
+counts the arrivals that are done. On four cores, a year of week-long stays for eight people under 30
+room types takes about half a minute, and many discounts and offers make that several minutes.
+
+`e` writes a finished calendar to calendar.csv, or to the file that `--export FILE` names, unless that's
+the contract or the quotes file. Each arrival has a line of `arrival,nights,price,currency,rooms,reason`,
+and comparing adds `was,was_currency,change`.
 
 ## The contract
 [contracts/miramar.json](contracts/miramar.json) is an example. Beside `hotel`, `currency` and
@@ -72,6 +90,10 @@ Proved, for every contract, party and stay for which the calculation finishes:
   its dates are still in season and its rooms can still be had.
 - **Rises and falls.** A price counts as up, down or unchanged just if the two contracts have the same
   hotel and currency, and then by the exact difference. Putting that on the page is only tested.
+- **The calendar.** It covers every night of its contracts. Each arrival's price or reason is the form's
+  for that date, under the party, nights and contract that it was priced for, and one that was priced for
+  any others is never mixed in. Each arrival that's done is in exactly one row, which has its prices or
+  reasons. That the page asks for the present party, nights and contracts is only tested.
 
 Checked each time that the quotes file is read: that each quote's travelers, rooms and dates agree, that
 its arrangements are in order of price, and that each room's bill is what the quote's own copy of the
@@ -87,6 +109,10 @@ Only tested:
   each reason for a refusal.
 - A saved arrangement's new price, and how the comparison reports it. The model checks these under
   randomly changed contracts, hotels and currencies. The list of changed clauses only has examples.
+- A calendar's rooms, changes, summary and export, and that it has no extra arrivals. The model checks
+  these on random contracts, alone and compared.
+- That a calendar gets finished, is only priced when it has to be, and holds up no key.
+- That an export replaces its file whole or not at all, and never the contract or the quotes file.
 - That quotes saved by earlier versions still open at their prices. Two such files are kept as examples.
 - That a wish is recorded as it was entered, and stays with the same people when someone is removed.
 - That a breakdown shows each night at its price, and that they add up.
