@@ -804,9 +804,12 @@ fn check_compared_calendar(seed: u64, size: Int, hotel: Name, currency: Name) ->
 test "a compared calendar matches the model, whatever the hotel and currency" (
   seed: u64,
   size: CalendarParty,
+  is_same_hotel: Bool,
+  is_same_currency: Bool,
 ) {
   set_time_limit(120s)
-  _ = check_compared_calendar(seed, size, each("Random", "random"), each("EUR", "CHF"))
+  hotel: Name = if is_same_hotel { "Random" } else { "random" }
+  _ = check_compared_calendar(seed, size, hotel, if is_same_currency { "EUR" } else { "CHF" })
 }
 
 test "the drawn changes move arrivals in every way" {
