@@ -59,3 +59,20 @@ test "whenever the inquiries change during the work, each list ends as a fresh o
       == finished_list(inquiries[at + 1].value).days_between(first, last)
   }
 }
+
+// With no rooms to search, a run is short enough for many orders of the tasks to be tried.
+test "a list that's asked for at any moment of another's pricing gets finished" {
+  terms = Contract { ..inquiry_for(1).terms, rooms: [] }
+  inquiries = [1, 2].map(nights => Frozen.of(Inquiry { terms, party: party_aged([9]), nights }))
+  simulate(
+    only: [],
+    () => tasks.cancel_when(() => {
+      _ = Pricer.ask(inquiries[..1])
+      for _ in 0..Sim.below(8) { _ = tasks.yield_now() }
+      _ = Pricer.ask(inquiries[1..])
+      wait_for_pricer()
+    }, work),
+  )
+
+  expect Pricer.ask(inquiries[1..]) == [finished_list(inquiries[1].value)]
+}
