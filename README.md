@@ -109,8 +109,8 @@ Only tested:
   each reason for a refusal.
 - A saved arrangement's new price, and how the comparison reports it. The model checks these under
   randomly changed contracts, hotels and currencies. The list of changed clauses only has examples.
-- A calendar's rooms, changes, summary and export, and that it has no extra arrivals. The model checks
-  these on random contracts, alone and compared.
+- A calendar's rooms, changes, summary and export, how it shortens a reason, and that it has no extra
+  arrivals. The model checks these on random contracts, alone and compared.
 - That a calendar gets finished, is only priced when it has to be, and holds up no key.
 - That an export replaces its file whole or not at all, and never the contract or the quotes file.
 - That quotes saved by earlier versions still open at their prices. Two such files are kept as examples.
