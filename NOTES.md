@@ -1,8 +1,7 @@
 # Notes
 
 ## Open questions
-- **While comparing, should other rooms at the same price start a new row?** They don't, since the rooms aren't shown and the two rows would look alike. The export still has each arrival's own rooms.
-- **What color is "newly possible"?** The Saved page has no such case. It's green, as the opposite of the red "no longer possible".
+- **Should a child get a fixed price that's above the room's per-person rate?** They don't, since it would make the room dearer, which rule 6 forbids. In that room and season they get another discount, or pay the rate. A fixed price that equals the rate is given and named, as 0% off is.
 
 ## Rules that must always hold
 1. Every traveler has exactly one bed: each is in one room, no room is over its limits, and no more rooms are used than the hotel has.
@@ -19,6 +18,7 @@
 12. Each arrival is in exactly one row of a finished calendar, and its summary and exported file agree with its rows.
 13. An export replaces its file whole or leaves it as it was. It's never of an unfinished or empty calendar, and never goes to the contract or the quotes file, even one that doesn't exist yet.
 14. No key waits for a calendar. One isn't priced until it's opened, or again unless the party, wishes, nights or contracts change.
+15. A child who gets a fixed price pays just that amount on each such night that isn't free.
 
 ## Other rules that a planner would notice
 - Only an adult is a paying adult, which is anyone of the contract's `adult_age` or over. A teenager who pays the full rate doesn't earn a sibling's discount, and can't be the adult in a room.
@@ -30,12 +30,14 @@
 - An unsaved form is dropped without asking, both on quitting and when Enter puts a saved quote on the form.
 - Everyone keeps one room for the whole stay, and their age on arrival holds throughout.
 - A discounted fare is rounded to the cent for each guest and night, with half a cent going up.
-- Of two equal discounts or offers, the one that's listed first is given. An offer that saves nothing isn't taken. A saved bill that chooses otherwise is damaged, even at the same price.
+- A child discount has a percentage or a fixed price, and never both. A contract with both or neither is refused by that discount's name, and a saved quote with one is damaged.
+- Of a child's percentages only the largest counts, even if a smaller one rounds to the same fare. Between that and their fixed prices, the lowest fare after rounding wins.
+- Of two equal percentages, equal fares in that contest, or equal offers, the one that's listed first is given. An offer that saves nothing isn't taken. A saved bill that chooses otherwise is damaged, even at the same price.
 - A free night is wholly free, single supplement included. Among nights at one price, the latest is the free one.
 - Arrangements count as one if they have the same types of room, with the same numbers of adults and children, at the same prices. So swapping two adults doesn't fill the list. At one total, fewer rooms come first.
 - Any adult may be the one in a child's room. A wish is what keeps a child with a parent.
 - A stay with any night outside the contract's seasons isn't quoted.
-- Ages are 0 to 130, and a rate or a supplement is at most 1,000,000,000, so that no total can overflow.
+- Ages are 0 to 130, and a rate, a fixed price or a supplement is at most 1,000,000,000, so that no total can overflow.
 - Names in a party differ by more than case. A blank one becomes "Guest 1", "Guest 2" and so on.
 - A contract with an unknown field, season or room is refused. At the start that exits with 2, and at a reload the earlier contract stays in use.
 - A quotes file that can't be read is never replaced: the program doesn't start, or the save fails and says so.
@@ -45,6 +47,8 @@
 - A table scrolls sideways only as far as its last column, and an ellipsis marks each side that's cut.
 - Beside a saved price, today's reads "at another hotel" if the hotels differ, and otherwise "in another currency" if the currencies do. Neither has a difference or a color.
 - A saved arrangement that the open contract doesn't allow is "no longer possible", or "not possible at this hotel" if it was saved for another. Both are red, and so is "Now: no quote.", whatever the hotel. The Calendar says the same of an arrival that has lost its price.
+- While comparing, other rooms at the same price don't start a new row. The export still has each arrival's own rooms.
+- "newly possible" is green.
 - An unfinished calendar shows its rows so far. It goes on being priced behind the other pages, until the party, wishes, nights or contracts change.
 - The Calendar's chosen row goes by its date, so it stays with that arrival when the rows change. A new comparison starts at the top.
 - A stay that would end after 9999-12-31 is "no season" on the Calendar, and Enter says that the form can't take it.
