@@ -35,21 +35,36 @@ fn Case.adults(self, room: Room) -> Int {
   room.people.count(person => @age(person) >= @terms.adult_age)
 }
 
-fn Case.percent_off(self, room: Room, person: Size, season: Name) -> Int {
-  var best = 0
-  for discount in @terms.child_discounts {
+// The discounts that this person could have, in the contract's order.
+fn Case.earned(self, room: Room, person: Size, season: Name) -> List<ChildDiscount> {
+  @terms.child_discounts.filter(discount => {
     eldest_first = room.people
       .filter(each => discount.min_age <= @age(each) <= discount.max_age)
       .sorted_by(each => -@age(each))
-    place = eldest_first.find(person) else continue
-    if discount.nth_child is some(nth) and nth != place + 1 { continue }
-    if @adults(room) < discount.paying_adults { continue }
-    if allows(discount.seasons, season) and allows(discount.rooms, @terms.rooms[room.kind].name) {
-      best = max(best, discount.percent_off)
+    place = eldest_first.find(person) else return false
+    if discount.nth_child is some(nth) and nth != place + 1 { return false }
+    if @adults(room) < discount.paying_adults { return false }
+    allows(discount.seasons, season) and allows(discount.rooms, @terms.rooms[room.kind].name)
+  })
+}
+
+fn fare_under(discount: ChildDiscount, rate: Rate) -> Fare {
+  cents = rate.per_person.units.mul_div(100 - discount.percent_off, 100, :half_up)
+  Fare { price: Money.units(cents else panic("it's small")), discount: discount.name }
+}
+
+fn Case.fare(self, room: Room, person: Size, season: Name, with_discounts: Bool) -> Fare {
+  rate = @terms.rooms[room.kind].rates[season]
+  var fare = Fare { price: rate.per_person }, largest = -1
+  if not with_discounts { return fare }
+  for discount in @earned(room, person, season) {
+    if discount.percent_off > largest {
+      largest = discount.percent_off
+      fare = fare_under(discount, rate)
     }
   }
 
-  best
+  fare
 }
 
 fn Case.night_dates(self) -> List<Date> {
@@ -67,11 +82,7 @@ fn Case.nights(self, room: Room, with_discounts: Bool) -> List<(Name, Int)>? {
     season = try @season_on(night)
     rate = try @terms.rooms[room.kind].rates.get(season)
     var cents = if room.people.size == 1 { rate.single_supplement.units } else { 0 }
-    for person in room.people {
-      off = if with_discounts { @percent_off(room, person, season) } else { 0 }
-      cents += rate.per_person.units.mul_div(100 - off, 100, :half_up) else panic("it's small")
-    }
-
+    cents += room.people.sum(person => @fare(room, person, season, with_discounts).price.units)
     nights.push((season, cents))
   }
 
@@ -208,6 +219,16 @@ fn Case.check_breakdown(self, arrangement: Arrangement) {
   }
 }
 
+// Each guest has the model's price, by the model's discount. Only an offer takes discounts away.
+fn Case.check_fares(self, room: Room, bill: Bill) {
+  with_discounts = bill.offer is none
+    or bill.charges.any(charge => charge.fares.any(fare => fare.discount is not none))
+  for charge in bill.charges {
+    expect charge.fares
+      == room.people.map(person => @fare(room, person, charge.stretch.season, with_discounts))
+  }
+}
+
 fn check_against_model(case: Case) -> Outcome {
   ranking = case.ranking()
   quoted = Quote(case.terms, case.party, case.stay) catch reason {
@@ -223,6 +244,7 @@ fn check_against_model(case: Case) -> Outcome {
     for booking in arrangement.bookings {
       room = case.room_of(booking.bill) else panic("no such room")
       expect case.price(room) == booking.bill.total().units
+      case.check_fares(room, booking.bill)
       expect arrangement.bookings.count(each => each.bill.room == booking.bill.room)
         <= case.terms.rooms[room.kind].available
       sleepers += room.people
@@ -590,12 +612,11 @@ fn forge(edit rng: random.Rng, edit bill: Bill, terms: Contract, room: RoomType)
   at = rng.below(bill.charges.size)
   match rng.below(4) {
     0 => {
-      full_price = room.rates[bill.charges[at].stretch.season].per_person
+      rate = room.rates[bill.charges[at].stretch.season]
       edit fare = bill.charges[at].fares[rng.below(bill.guests.size)]
-      fare = Fare { price: full_price }
+      fare = Fare { price: rate.per_person }
       if rng.below(4) > 0 and rng.choice(terms.child_discounts) is some(discount) {
-        cents = full_price.units.mul_div(100 - discount.percent_off, 100, :half_up)
-        fare = Fare { price: Money.units(cents else panic("it's small")), discount: discount.name }
+        fare = fare_under(discount, rate)
       }
     }
     1 => {
