@@ -30,6 +30,7 @@ test flaw_after {
   `{"price":52.00},{"price":52.00}`, `{"price":51.00},{"price":53.00}` => :prices
   `"per_person":52.00`, `"per_person":55.00`                 => :prices
   `"percent_off":15`, `"percent_off":16`                     => :prices
+  `"percent_off":15`, `"fixed_price":15`                     => :prices
   `,"discount":"Off-peak child"`, ""                         => :prices
   `"discount":"Off-peak child"`, `"discount":"Teen"`         => :prices
   `"supplement":8.00`, `"supplement":9.00`                   => :prices
@@ -46,6 +47,14 @@ test "an earlier version's quote is accepted at its prices, however it broke its
   saved = read_quote(saved_ties)
   expect flaw_in(saved) is none
   expect saved.arrangements.map(each => each.total()) == [0, 1050.24]
+}
+
+test "a quote can't be read if a discount has a percentage and a fixed price, or neither" {
+  edited = saved_file.replace(`"percent_off":15,`, each("", `"percent_off":15,"fixed_price":1,`))
+  expect read_quote(edited) fails json.Error {
+    path: "quotes[0].quote.terms.child_discounts[5]",
+    ..,
+  }
 }
 
 test "a quote isn't refused for having lost its cheapest arrangement" {

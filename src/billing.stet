@@ -70,7 +70,7 @@ spec fn is_fair(terms: Contract, room: RoomType, guests: [Traveler], charge: Cha
         or (fare.price < rate.per_person and any discount in terms.child_discounts {
           guests.count(guest => guest.age >= terms.adult_age) >= discount.paying_adults
             and discount.min_age <= guests[at].age <= discount.max_age
-            and fare.price == fares.discounted(rate.per_person, discount.percent_off)
+            and fare.price == fares.price_under(discount, rate.per_person)
         })
     }
 }

@@ -1,6 +1,6 @@
 // The prices here were worked out by hand from the sample contract.
 import ./contract { Age }
-import ./fixtures { stay_from, travelers_aged }
+import ./fixtures { kids_rate, sample_with, stay_from, travelers_aged }
 
 const low = "2027-04-10"
 const mid = "2027-06-05"
@@ -80,4 +80,17 @@ test "offers don't stack, and one that doesn't repeat is given once" {
 test "a room gives up its child discounts for an offer only if that's cheaper" {
   expect sample_bill("Triple", [40, 40, 8], mid, 4).total() == 643.50  // 3 nights at 3 × 71.50
   expect sample_bill("Triple", [40, 40, 8], low, 4).total() == 416     // 4 nights at 2 × 52
+}
+
+// What a child pays beside one adult in a Double, at 92.00 each, with Kids rate at this price.
+fn fare_at_kids_rate(price: Str) -> Fare {
+  terms = Contract.parse(sample_with(kids_rate.replace("40", price)))
+  stretches = stay_from(high, 1).stretches(terms.seasons)
+  bill_for(terms, terms.rooms[1], stretches, travelers_aged([40, 8])).charges[0].fares[1]
+}
+
+test "a fixed price is given unless it would make the room dearer" {
+  expect fare_at_kids_rate("91.99") == Fare { price: 91.99, discount: "Kids rate" }
+  expect fare_at_kids_rate("92") == Fare { price: 92, discount: "Kids rate" }
+  expect fare_at_kids_rate(each("92.01", "1000000000")) == Fare { price: 92 }
 }

@@ -33,12 +33,17 @@ pub data ChildDiscount {
   max_age: Age,
   // Limits it to one of the room's children in this age range, counting from the eldest.
   nth_child: Positive? = none,
-  percent_off: Percent,
+  percent_off: Percent? = none,
+  // What the child pays for a night, in place of the room's per-person rate.
+  fixed_price: Price? = none,
   // How many adults have to be in the child's own room.
   paying_adults: Positive,
   seasons: Names? = none,
   rooms: Names? = none,
-} where min_age <= max_age, "min_age is above max_age"
+}
+  where min_age <= max_age, "min_age is above max_age",
+    (percent_off is none) != (fixed_price is none),
+    "needs either percent_off or fixed_price, but not both"
 
 pub data Offer {
   name: Name,
@@ -100,7 +105,10 @@ pub fn Contract.parse(source: [u8]) -> Contract {
     every discount in result.child_discounts { discount.max_age < result.adult_age }
   }
 
-  parsed = json.decode_strict<Contract>(source) catch e { fail InvalidContract { reason: "{e}" } }
+  parsed = json.decode_strict<Contract>(source) catch e {
+    fail InvalidContract { reason: blame_discount(source, e) else "{e}" }
+  }
+
   parsed.check_seasons()
   parsed.check_names()
   if parsed.child_discounts.first_where(rule => rule.max_age >= parsed.adult_age) is some(rule) {
@@ -108,6 +116,16 @@ pub fn Contract.parse(source: [u8]) -> Contract {
   }
 
   parsed
+}
+
+// The reader refuses a discount with both a percentage and a fixed price, or neither, by its place
+// in the list. This gives its name instead, and is none for any other error.
+fn blame_discount(source: [u8], error: json.Error) -> Text? {
+  if not "{error.reason}".contains("percent_off or fixed_price") { return none }
+  place = try (try error.path.strip_prefix("child_discounts[")).strip_suffix("]")
+  doc = json.parse(source) catch _ { return none }
+  name = try doc.at("child_discounts").item(try place.to_int()).at("name").as_text()
+  "{name} {error.reason}"
 }
 
 fn Contract.check_seasons(self) {

@@ -20,9 +20,18 @@ pub fn discounted(price: Price, percent_off: Percent) -> Price {
   Money.units((price.units * (100 - percent_off) + 50) / 100)
 }
 
-// It's the full price less this percentage, to the nearest cent.
-spec fn is_reduced(price: Price, full_price: Price, percent_off: Int) -> Bool {
-  -50 < price.units * 100 - full_price.units * (100 - percent_off) <= 50
+// A fixed price may be above the full price, and then it's never given.
+pub fn price_under(discount: ChildDiscount, full_price: Price) -> Price {
+  claim result.units == cents_under(discount, full_price)
+
+  if discount.fixed_price is some(price) { return price }
+  discounted(full_price, discount.percent_off else panic("it has no fixed price"))
+}
+
+// The discount's fixed price, or else the full price less its percentage, to the nearest cent.
+spec fn cents_under(discount: ChildDiscount, full_price: Price) -> Int {
+  if discount.fixed_price is some(price) { return price.units }
+  (2 * full_price.units * (100 - (discount.percent_off else 0)) + 100) / 200
 }
 
 // This guest's place among the room's children in the discount's age range, where 1 is the eldest.
@@ -45,7 +54,15 @@ spec fn earns(discount: ChildDiscount, adult_age: Age, guests: [Traveler], at: I
     and (if discount.nth_child is some(nth) { place_of(discount, guests, at) == nth } else { true })
 }
 
-// The fare has the largest discount that the guest earns, or is the full price if they earn none.
+// Of the discounts that a guest earns, those that compete are the largest percentage, and each
+// fixed price that isn't above the full price.
+spec fn competes(discount: ChildDiscount, earned: [ChildDiscount], full_price: Price) -> Bool {
+  percent = discount.percent_off else return cents_under(discount, full_price) <= full_price.units
+  every other in earned { (other.percent_off else 0) <= percent }
+}
+
+// The fare is by the cheapest discount that competes, and the first listed of those at that price.
+// If none does, it's the full price.
 pub spec fn Fare.is_due(
   self,
   full_price: Price,
@@ -55,11 +72,13 @@ pub spec fn Fare.is_due(
   at: Int,
 ) -> Bool {
   earned = discounts.filter(discount => earns(discount, adult_age, guests, at))
-  name = @discount else return earned.is_empty() and @price == full_price
-  any given in earned {
+  rivals = earned.filter(discount => competes(discount, earned, full_price))
+  name = @discount else return rivals.is_empty() and @price == full_price
+  any place, given in rivals {
     given.name == name
-      and is_reduced(@price, full_price, given.percent_off)
-      and every other in earned { other.percent_off <= given.percent_off }
+      and @price.units == cents_under(given, full_price)
+      and (every other in rivals { @price.units <= cents_under(other, full_price) })
+      and every earlier in 0..place { @price.units < cents_under(rivals[earlier], full_price) }
   }
 }
 
@@ -93,7 +112,7 @@ fn qualifies(discount: ChildDiscount, adult_age: Age, guests: [Traveler], at: Si
       or discount.nth_child == children_ahead(discount, guests, at) + 1)
 }
 
-// The fare of the guest at this position, with the largest discount that they qualify for.
+// The fare of the guest at this position, with the best discount that they qualify for.
 pub fn fare_of(
   full_price: Price,
   discounts: [ChildDiscount],
@@ -111,12 +130,22 @@ pub fn fare_of(
   claim result.price == full_price or any discount in discounts {
     guests.count(guest => guest.age >= adult_age) >= discount.paying_adults
       and discount.min_age <= guests[at].age <= discount.max_age
-      and result.price == discounted(full_price, discount.percent_off)
+      and result.price == price_under(discount, full_price)
   }
 
-  earned = discounts.filter(discount => qualifies(discount, adult_age, guests, at))
-  best = earned.max_by(discount => discount.percent_off) else return Fare { price: full_price }
-  Fare { price: discounted(full_price, best.percent_off), discount: best.name }
+  var earned = discounts.filter(discount => qualifies(discount, adult_age, guests, at))
+
+  // A smaller percentage drops out even if it rounds to the same fare, as saved quotes expect.
+  largest = earned.filter_map(discount => discount.percent_off).max()
+  earned.retain(discount => if discount.fixed_price is some(price) {
+    price <= full_price
+  } else {
+    discount.percent_off == largest
+  })
+
+  best = earned.min_by(discount => price_under(discount, full_price))
+    else return Fare { price: full_price }
+  Fare { price: price_under(best, full_price), discount: best.name }
 }
 
 // However many of a room's children are of one age, only one of them is the first, or the second.

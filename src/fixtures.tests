@@ -13,6 +13,15 @@ pub const saved_file: Str = embed "golden/quotes.json"
 // between equals: two discounts, two offers, an offer and none, twins, and nights at one price.
 pub const saved_ties: Str = embed "golden/ties.json"
 
+pub const kids_rate =
+  `{ "name": "Kids rate", "min_age": 2, "max_age": 11, "fixed_price": 40, "paying_adults": 1 }`
+
+// The sample's JSON, with this as its last child discount.
+pub fn sample_with(discount: Str) -> List<u8> {
+  end_of_list = "\n  ],\n  \"free_night_offers\""
+  contract.sample_source.replace(end_of_list, ", {discount}{end_of_list}")
+}
+
 const names = ["Ann", "Bob", "Cy", "Di", "Ed", "Flo", "Gus", "Hal"]
 
 // Names the travelers Ann, Bob, Cy and so on.

@@ -15,7 +15,7 @@ import ./export
 import ./fares { Fare }
 import ./fixtures { date, finished_list, party_aged, report_lines }
 import ./form { Outcome }
-import ./money { Money }
+import ./money { Money, Price }
 import ./party { Party }
 import ./prices { Inquiry, PriceList }
 import ./quote { Arrangement, NoQuote, Quote }
@@ -49,19 +49,32 @@ fn Case.earned(self, room: Room, person: Size, season: Name) -> List<ChildDiscou
 }
 
 fn fare_under(discount: ChildDiscount, rate: Rate) -> Fare {
-  cents = rate.per_person.units.mul_div(100 - discount.percent_off, 100, :half_up)
-  Fare { price: Money.units(cents else panic("it's small")), discount: discount.name }
+  cents = if discount.percent_off is some(off) {
+    rate.per_person.units.mul_div(100 - off, 100, :half_up)
+  } else {
+    discount.fixed_price?.units
+  }
+
+  Fare { price: Money.units(cents else panic("it has a price")), discount: discount.name }
 }
 
 fn Case.fare(self, room: Room, person: Size, season: Name, with_discounts: Bool) -> Fare {
   rate = @terms.rooms[room.kind].rates[season]
-  var fare = Fare { price: rate.per_person }, largest = -1
-  if not with_discounts { return fare }
-  for discount in @earned(room, person, season) {
-    if discount.percent_off > largest {
-      largest = discount.percent_off
-      fare = fare_under(discount, rate)
+  earned: List<ChildDiscount> = if with_discounts { @earned(room, person, season) } else { [] }
+  var percentage: Int? = none, largest = -1
+  for at, discount in earned {
+    if discount.percent_off is some(off) and off > largest {
+      largest = off
+      percentage = at
     }
+  }
+
+  // Going backward leaves the first of equal fares, and never one that's above the room's rate.
+  var fare = Fare { price: rate.per_person }
+  for at, discount in reverse earned {
+    if discount.fixed_price is none and percentage != at { continue }
+    rival = fare_under(discount, rate)
+    if rival.price <= fare.price { fare = rival }
   }
 
   fare
@@ -318,6 +331,11 @@ fn random_seasons(edit rng: random.Rng) -> List<Season> {
   seasons
 }
 
+// Round ones tie with round rates and percentages of them, and any may be above a room's rate.
+fn random_fixed_price(edit rng: random.Rng) -> Price {
+  Money.units(if rng.below(2) == 0 { 2500 * rng.below(5) } else { rng.below(12_000) })
+}
+
 // Half of the age ranges are wide, so that they overlap, and the rest are anywhere.
 fn random_discount(edit rng: random.Rng, name: Name, terms: Contract) -> ChildDiscount {
   (one, other) = if rng.below(2) == 0 {
@@ -326,12 +344,15 @@ fn random_discount(edit rng: random.Rng, name: Name, terms: Contract) -> ChildDi
     (rng.below(terms.adult_age), rng.below(terms.adult_age))
   }
 
+  percent = if rng.below(2) == 0 { 25 * rng.below(5) } else { rng.below(101) }
+  is_fixed = rng.below(3) == 0
   ChildDiscount {
     name,
     min_age: min(one, other),
     max_age: max(one, other),
     nth_child: if rng.below(2) == 0 { 1 + rng.below(3) } else { none },
-    percent_off: if rng.below(2) == 0 { 25 * rng.below(5) } else { rng.below(101) },
+    percent_off: if is_fixed { none } else { percent },
+    fixed_price: if is_fixed { random_fixed_price(edit rng) } else { none },
     paying_adults: [1, 1, 2, 2, 3][rng.below(5)],
     seasons: some_of(edit rng, season_names(terms)),
     rooms: some_of(edit rng, terms.rooms.map(room => room.name)),
@@ -445,6 +466,27 @@ test "eight in one room match the model" (seed: u64) {
     RoomType { name: "A", available: 1, beds: 8, rates: case.terms.rooms[0].rates },
   ]
   _ = check_against_model(case)
+}
+
+// Here a child earns every discount. The amounts are so small that many fares are equal, even those
+// of different percentages.
+test "a child's choice among many discounts matches the model" (seed: u64) {
+  var rng = random.new(seed), terms = Contract.sample()
+  terms.rooms = [RoomType { ..terms.rooms[1], available: 1 }]
+  terms.rooms[0].rates["High"].per_person = Money.units(rng.below(5))
+  terms.child_discounts = List.filled_by(rng.below(7), number => {
+    is_fixed = rng.below(2) == 0
+    ChildDiscount {
+      name: "Child {number}",
+      max_age: 11,
+      percent_off: if is_fixed { none } else { 10 * rng.below(11) },
+      fixed_price: if is_fixed { Money.units(rng.below(5)) } else { none },
+      paying_adults: 1,
+    }
+  })
+
+  case = Case { terms, party: party_aged([40, 8]), stay: fixtures.stay_from("2027-07-17", 1) }
+  expect check_against_model(case) is :quoted(_)
 }
 
 // The rules that came into play.
@@ -665,7 +707,8 @@ test "a saved quote is refused if any one of its bills is forged" (seed: u64, si
 }
 
 test "the drawn forgeries often change a bill" {
-  expect List.filled_by(100, seed => check_forgeries(u64(seed), 1 + seed % 6)).sum() >= 300
+  set_time_limit(120s)
+  expect List.filled_by(300, seed => check_forgeries(u64(seed), 1 + seed % 6)).sum() >= 900
 }
 
 // What the Calendar should have for an arrival: a price in cents and rooms, or a reason.

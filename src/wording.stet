@@ -73,9 +73,13 @@ fn rate_clause(room: RoomType, season: Name) -> Text {
   text
 }
 
+fn reduction(discount: ChildDiscount) -> Text {
+  if discount.fixed_price is some(price) { return "{money.format(price)} a night" }
+  "{discount.percent_off else panic("it has no fixed price")}% off"
+}
+
 fn discount_clause(discount: ChildDiscount) -> Text {
-  var text =
-    "{discount.name}: {discount.percent_off}% off, ages {discount.min_age}-{discount.max_age}"
+  var text = "{discount.name}: {reduction(discount)}, ages {discount.min_age}-{discount.max_age}"
   if discount.nth_child is some(nth) { text.add(", child no. {nth}") }
   text.add(", with {discount.paying_adults.with_noun("adult", "adults")}")
   text + limits(discount.seasons, discount.rooms)

@@ -16,3 +16,8 @@ test "each kind of clause has all of its conditions" {
 test "a season with no rate is shown as closed" {
   expect rate_clause(Contract.sample().rooms[0], "Winter") == "Single, Winter: closed"
 }
+
+test "a fixed price is shown as an amount for a night" {
+  suite = ChildDiscount { name: "Suite", max_age: 5, fixed_price: 1234.5, paying_adults: 2 }
+  expect discount_clause(suite) == "Suite: 1,234.50 a night, ages 0-5, with 2 adults"
+}
