@@ -16,6 +16,17 @@ pub const saved_ties: Str = embed "golden/ties.json"
 pub const kids_rate =
   `{ "name": "Kids rate", "min_age": 2, "max_age": 11, "fixed_price": 40, "paying_adults": 1 }`
 
+// Each comes with something that its refusal has to say.
+pub fn invalid_kids_rates() -> List<(Text, Text)> {
+  [
+    (kids_rate.replace("40", `40, "percent_off": 50`), "Kids rate"),
+    (kids_rate.replace(`"fixed_price": 40,`, ""), "Kids rate"),
+    (kids_rate.replace("40", "-1"), "fixed_price"),
+    (kids_rate.replace("40", "40.005"), "fixed_price"),
+    (kids_rate.replace("40", "1000000001"), "fixed_price"),
+  ]
+}
+
 // The sample's JSON, with this as its last child discount.
 pub fn sample_with(discount: Str) -> List<u8> {
   end_of_list = "\n  ],\n  \"free_night_offers\""

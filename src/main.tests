@@ -2,6 +2,7 @@
 import sockets { FakeSignals }
 import system { FakeDisk, FakeEnv, FakeLog, FakeStdin, FakeStdout }
 import unix { FakeTerminal }
+import ./fixtures
 
 with Env = FakeEnv.new(),
   Fs, Disk, FileInfo, FileControl = FakeDisk.new(),
@@ -43,6 +44,14 @@ test "it doesn't start with a contract that's missing or invalid" {
   expect main() == 2 and Log.lines == ["holiday-quote: hotel.json: no such file or folder"]
   Fs.files["hotel.json"] = copy `{"hotel": "Ritz"}`.bytes
   expect main() == 2 and Log.lines[1].contains("currency")
+}
+
+test "it doesn't start with an invalid fixed price" {
+  Env.arguments = ["hotel.json"]
+  for at, (discount, complaint) in fixtures.invalid_kids_rates() {
+    Fs.files["hotel.json"] = fixtures.sample_with(discount)
+    expect main() == 2 and Log.lines[at].contains(complaint)
+  }
 }
 
 test "--quotes chooses where quotes are saved" {
