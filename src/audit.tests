@@ -1,7 +1,7 @@
 import json
 import ./archive { Archive }
 import ./comparison
-import ./fixtures { report_lines, saved_file, saved_ties }
+import ./fixtures { report_lines, saved_file, saved_fixed_prices, saved_ties }
 
 fn read_quote(file: Str) -> Quote { json.decode_saved<Archive>(file).quotes[0].quote }
 
@@ -47,6 +47,11 @@ test "an earlier version's quote is accepted at its prices, however it broke its
   saved = read_quote(saved_ties)
   expect flaw_in(saved) is none
   expect saved.arrangements.map(each => each.total()) == [0, 1050.24]
+}
+
+test "a quote with fixed prices is accepted at its price, with its ties broken as they were" {
+  saved = read_quote(saved_fixed_prices)
+  expect flaw_in(saved) is none and saved.lowest_price() == 1760.18  // 4 × 440.00 + 3 × 0.06
 }
 
 test "a quote can't be read if a discount has a percentage and a fixed price, or neither" {

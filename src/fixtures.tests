@@ -13,6 +13,10 @@ pub const saved_file: Str = embed "golden/quotes.json"
 // between equals: two discounts, two offers, an offer and none, twins, and nights at one price.
 pub const saved_ties: Str = embed "golden/ties.json"
 
+// What the first version with fixed prices saved, where they tie with percentages, with each other
+// and with the room's rate, or are above that rate.
+pub const saved_fixed_prices: Str = embed "golden/fixed_prices.json"
+
 pub const kids_rate =
   `{ "name": "Kids rate", "min_age": 2, "max_age": 11, "fixed_price": 40, "paying_adults": 1 }`
 

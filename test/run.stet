@@ -97,6 +97,21 @@ fn quote_eight_for_a_year() {
   })
 }
 
+fn quote_seven_children_at_a_fixed_price() {
+  discount = `{"name": "Kids", "max_age": 11, "fixed_price": 40, "paying_adults": 1}`
+  offers = `"free_night_offers"`
+  io.save(
+    "hotel.json",
+    large_contract().replace(offers, "\"child_discounts\": [{discount}], {offers}"),
+  )
+  with_program((edit desk) => {
+    desk.press("a\r30\r{"a\r8\r".repeat(7)}", "Party of 8")
+    desk.press("d\r\x15364\rs", "118,560.00")  // 312 nights at 100.00 + 7 × 40.00.
+  })
+
+  with_program((edit desk) => desk.press("3", "118,560.00 EUR, unchanged"))
+}
+
 fn export_the_longest_calendar() {
   io.save("hotel.json", sample.replace("2027-10-31", "2030-04-04"))
   with_program((edit desk) => {
@@ -128,6 +143,7 @@ fn work_and_quit_during_a_calendar() {
 fn main() {
   compare_across_runs()
   quote_eight_for_a_year()
+  quote_seven_children_at_a_fixed_price()
   export_the_longest_calendar()
   work_and_quit_during_a_calendar()
 }
