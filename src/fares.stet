@@ -63,15 +63,7 @@ spec fn competes(discount: ChildDiscount, earned: [ChildDiscount], full_price: P
 
 // The fare is by the cheapest discount that competes, and the first listed of those at that price.
 // If none does, it's the full price.
-pub spec fn Fare.is_due(
-  self,
-  full_price: Price,
-  discounts: [ChildDiscount],
-  adult_age: Age,
-  guests: [Traveler],
-  at: Int,
-) -> Bool {
-  earned = discounts.filter(discount => earns(discount, adult_age, guests, at))
+spec fn Fare.is_best_of(self, earned: [ChildDiscount], full_price: Price) -> Bool {
   rivals = earned.filter(discount => competes(discount, earned, full_price))
   name = @discount else return rivals.is_empty() and @price == full_price
   any place, given in rivals {
@@ -80,6 +72,18 @@ pub spec fn Fare.is_due(
       and (every other in rivals { @price.units <= cents_under(other, full_price) })
       and every earlier in 0..place { @price.units < cents_under(rivals[earlier], full_price) }
   }
+}
+
+// The fare is by the best discount that the guest earns.
+pub spec fn Fare.is_due(
+  self,
+  full_price: Price,
+  discounts: [ChildDiscount],
+  adult_age: Age,
+  guests: [Traveler],
+  at: Int,
+) -> Bool {
+  @is_best_of(discounts.filter(discount => earns(discount, adult_age, guests, at)), full_price)
 }
 
 fn is_for_age(discount: ChildDiscount, age: Age) -> Bool {
@@ -112,6 +116,25 @@ fn qualifies(discount: ChildDiscount, adult_age: Age, guests: [Traveler], at: Si
       or discount.nth_child == children_ahead(discount, guests, at) + 1)
 }
 
+fn best_fare(take earned: List<ChildDiscount>, full_price: Price) -> Fare {
+  claim result.is_best_of(old earned, full_price)
+
+  // Nobody would have paid less by another discount that they've earned.
+  claim every discount in old earned { result.price.units <= cents_under(discount, full_price) }
+
+  // A smaller percentage drops out even if it rounds to the same fare, as saved quotes expect.
+  largest = earned.filter_map(discount => discount.percent_off).max()
+  earned.retain(discount => if discount.fixed_price is some(price) {
+    price <= full_price
+  } else {
+    discount.percent_off == largest
+  })
+
+  best = earned.min_by(discount => price_under(discount, full_price))
+    else return Fare { price: full_price }
+  Fare { price: price_under(best, full_price), discount: best.name }
+}
+
 // The fare of the guest at this position, with the best discount that they qualify for.
 pub fn fare_of(
   full_price: Price,
@@ -133,19 +156,7 @@ pub fn fare_of(
       and result.price == price_under(discount, full_price)
   }
 
-  var earned = discounts.filter(discount => qualifies(discount, adult_age, guests, at))
-
-  // A smaller percentage drops out even if it rounds to the same fare, as saved quotes expect.
-  largest = earned.filter_map(discount => discount.percent_off).max()
-  earned.retain(discount => if discount.fixed_price is some(price) {
-    price <= full_price
-  } else {
-    discount.percent_off == largest
-  })
-
-  best = earned.min_by(discount => price_under(discount, full_price))
-    else return Fare { price: full_price }
-  Fare { price: price_under(best, full_price), discount: best.name }
+  best_fare(discounts.filter(discount => qualifies(discount, adult_age, guests, at)), full_price)
 }
 
 // However many of a room's children are of one age, only one of them is the first, or the second.
