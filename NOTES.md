@@ -32,7 +32,7 @@
 - A discounted fare is rounded to the cent for each guest and night, with half a cent going up.
 - A child discount has a percentage or a fixed price, and never both. A contract with both or neither is refused by that discount's name, and a saved quote with one is damaged.
 - Of a child's percentages only the largest counts, even if a smaller one rounds to the same fare. Between that and their fixed prices, the lowest fare after rounding wins.
-- Of two equal percentages, equal fares in that contest, or equal offers, the one that's listed first is given. An offer that saves nothing isn't taken. A saved bill that chooses otherwise is damaged, even at the same price.
+- Of two equal percentages or offers, the one that's listed first is given. So it is when a fixed price ties with the largest percentage, or with another fixed price. An offer that saves nothing isn't taken. A saved bill that chooses otherwise is damaged, even at the same price.
 - A free night is wholly free, single supplement included. Among nights at one price, the latest is the free one.
 - Arrangements count as one if they have the same types of room, with the same numbers of adults and children, at the same prices. So swapping two adults doesn't fill the list. At one total, fewer rooms come first.
 - Any adult may be the one in a child's room. A wish is what keeps a child with a parent.

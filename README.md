@@ -58,9 +58,13 @@ and comparing adds `was,was_currency,change`.
 - **`rooms`**: `name`, `available`, `beds`, [`min_guests`], [`max_adults`] and `rates`. Each season's rate
   has `per_person` and [`single_supplement`], both for one night. The supplement is for someone who
   sleeps alone. A room is closed in a season for which it has no rate.
-- **[`child_discounts`]**: `name`, [`min_age`], `max_age`, `percent_off`, `paying_adults`, [`nth_child`],
-  [`seasons`], [`rooms`]. The paying adults have to be in the child's room. `nth_child` counts the room's
-  children in that age range, from the eldest. Each night, a child gets their one largest discount.
+- **[`child_discounts`]**: `name`, [`min_age`], `max_age`, either `percent_off` or `fixed_price`,
+  `paying_adults`, [`nth_child`], [`seasons`], [`rooms`]. The paying adults have to be in the child's room.
+  `nth_child` counts the room's children in that age range, from the eldest. `fixed_price` is what the
+  child pays for a night in place of `per_person`, from 0 to 1,000,000,000 with at most two decimals.
+  **It isn't given where it's above `per_person`,** since no discount makes a room dearer. Each night, a
+  child gets one discount: whichever has the lowest fare after rounding, of their largest percentage and
+  their fixed prices. At equal fares, it's the one that's listed first.
 - **[`free_night_offers`]**: `name`, `stay`, `pay`, [`repeats`], [`with_child_discounts`], [`seasons`],
   [`rooms`]. Only nights in its seasons count, and the room's cheapest of those are free. With `repeats`
   false it's given once, and with `with_child_discounts` false the room gives up those discounts for
@@ -73,11 +77,13 @@ Proved, for every contract, party and stay for which the calculation finishes:
   wish about sharing is kept.
 - **Seasons.** Each night of the stay is charged once, at the rate of a season that it falls in. A
   contract that's been accepted has no night in two seasons.
-- **Fares.** Each guest gets the largest discount that's for that season and room and for their age and
-  place among the children, and whose paying adults are in their own room. With none, or under an offer
-  that excludes discounts, they pay the full rate. Only one child in a room is a discount's first, or its
-  second, and an accepted contract has no discount for an adult's age. Someone alone is charged that
-  season's supplement, and nobody else is charged one.
+- **Fares.** A guest earns a discount that's for that season and room and for their age and place among
+  the children, and whose paying adults are in their own room. Of those, they get the one that's chosen as
+  described above, and none would have been cheaper. With a fixed price, their fare is just that amount.
+  With no discount, or under an offer that excludes discounts, they pay the full rate, and no fare is
+  above it. Only one child in a room is a discount's first, or its second, and an accepted contract has no
+  discount for an adult's age. Someone alone is charged that season's supplement, and nobody else is
+  charged one.
 - **Free nights.** An offer frees just as many nights as it says, and they're the cheapest in its
   seasons. Each room takes the offer, or none, that makes it cheapest. Totals are exact to the cent.
 - **The cheapest.** No arrangement that keeps those rules costs less than the first, whichever offers
@@ -113,7 +119,7 @@ Only tested:
   arrivals. The model checks these on random contracts, alone and compared.
 - That a calendar gets finished, is only priced when it has to be, and holds up no key.
 - That an export replaces its file whole or not at all, and never the contract or the quotes file.
-- That quotes saved by earlier versions still open at their prices. Two such files are kept as examples.
+- That quotes saved by earlier versions still open at their prices. Three such files are kept as examples.
 - That a wish is recorded as it was entered, and stays with the same people when someone is removed.
 - That a breakdown shows each night at its price, and that they add up.
 - Turning the JSON of a contract or a quote into its values and back, the screens and keys, and the
