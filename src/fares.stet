@@ -122,8 +122,11 @@ fn best_fare(take earned: List<ChildDiscount>, full_price: Price) -> Fare {
   // Nobody would have paid less by another discount that they've earned.
   claim every discount in old earned { result.price.units <= cents_under(discount, full_price) }
 
+  // Most guests have nothing to choose from, and this runs for each of them in every room.
+  if earned.is_empty() { return Fare { price: full_price } }
+
   // A smaller percentage drops out even if it rounds to the same fare, as saved quotes expect.
-  largest = earned.filter_map(discount => discount.percent_off).max()
+  largest = earned.max_by(discount => discount.percent_off else -1)?.percent_off
   earned.retain(discount => if discount.fixed_price is some(price) {
     price <= full_price
   } else {
