@@ -1,0 +1,56 @@
+# Reviews
+
+## 2027-01-08, at 21b274f
+One small bug, in the list of changes to a contract. I found no wrong price, lost quote or panic.
+"The family" is Ann 41, Bob 39 and Cy 11. Unless it says otherwise, a case uses the sample contract, for
+7 nights from 2027-04-01.
+
+### Bug: Saved says that the contract has no changes, beside the rise that a change caused
+**Input.** Add these two rooms to the sample, and replace its offers with this one:
+
+    { "name": "Twin", "available": 4, "beds": 2, "rates": { "Low": { "per_person": 48 } } }
+    { "name": "Double/Twin", "available": 4, "beds": 2, "rates": { "Low": { "per_person": 45 } } }
+
+    { "name": "7 for 6", "stay": 7, "pay": 6, "rooms": ["Double/Twin"] }
+
+Enter Ann 41 and Bob 39, and press `s`. Change the offer's `rooms` to `["Double", "Twin"]`, and press `r`
+and `3`.
+
+**Right answer.** The offer is listed under "Changes to the contract", since it has moved from one room to
+two others, and that's why the price rose.
+
+**What it did.** It shows "Saved: 540.00 EUR" and "Now:   576.00 EUR, up 36.00", which are right. But under
+"Changes to the contract" it says "None". The Contract page reads "Double/Twin rooms only" for both versions.
+
+### For the owner to decide
+These look deliberate, but could hurt a planner. I saw each of them.
+- **A fixed price above the room's rate is dropped without a word** (the open question in NOTES.md). With the
+  ticket's Kids rate at 95, Ann and Cy from 07-17 get a Double at 1,104.00, where Cy pays 92.00 with "no
+  discount". A hotel that does charge its 95.00 would bill 1,122.00.
+- **A hand-edited quotes file can show a change that never happened.** Save the family, and delete the first
+  arrangement from the file: "Saved: 708.00 EUR" and "down 84.00". Or end the first Mid season on 08-27 in
+  the quote's copy of the contract. It opens, though a contract file with overlapping seasons is refused, and
+  `c` gives "55 up". README.md names both gaps.
+- **A large calendar takes minutes,** though runs of 67 arrivals lie in one season and have one price.
+  Comparing three years for eight people, under 15 seasons, 30 rooms, 20 discounts and 10 offers, took 134 s
+  on four cores. One such year, not compared, took 23 s. README.md warns of this.
+- **A renamed room reads as lost.** Save the family, and rename Triple to "Triple room". The cheapest is
+  "unchanged", but the saved Triple is "no longer possible".
+- **Saved doesn't show a quote's wishes.** Save the family, and again with Ann apart from Bob. The same party
+  and dates are listed at 624.00 and 820.80, and only putting one on the form says why.
+- **A name that looks like a formula is exported as it is** (NOTES.md). A room called `=1+1` gives
+  `2027-04-01,7,624.00,EUR,=1+1,`. That matters if contract files come from outside.
+
+### What I tried
+All on the built program, in a terminal.
+- 450 random contracts with fixed prices, percentages, ties and offers, for parties of one to eight with wishes
+  and removals, against a model written for this review. The totals and order of each quote's arrangements
+  agreed for all 167 quotes, and so did 5,092 exported arrivals, alone and compared.
+- 109 random quotes, saved into one file by builds of aaa75aa and 12a3001. It opened, and a further save left
+  their arrangements as they were. The three golden files opened too.
+- 23 ways to write `fixed_price`, and contracts that were cut short, doubled, in UTF-16 or had a key twice.
+  Names with line breaks, escapes, emoji and wide letters. Dates in the years 0000 and 9999.
+- Three runs saving 90 quotes at once, two deleting the same quote, and the quotes file cut short or removed
+  while in use. Exports aimed at the quotes or the contract through links, at a pipe and at a full disk.
+- Reloading with the fifth arrangement chosen, emptying the party and the list, keys behind a dialog, pasting,
+  resizing down to 1 by 1, a contract with 365 seasons and 30 rooms, and quitting during a calendar.
