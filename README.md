@@ -71,59 +71,64 @@ and comparing adds `was,was_currency,change`.
   the whole stay. Each room takes the one offer, if any, that makes it cheapest.
 
 ## What's proved, and what's tested
-Proved, for every contract, party and stay for which the calculation finishes:
+The proofs cover the calculations. Reading and writing files, the keys, and everything that's drawn on
+the screen are only tested. Nor is it proved that a calculation always finishes, but an overflow would
+stop it with an error and never give a wrong price.
+
+Proved, for any contract, party and stay:
 - **Rooms.** In each arrangement of a quote, every traveler is in exactly one room. Each room has an
   adult, is within its limits and is open on every night. The hotel has that many such rooms, and every
   wish about sharing is kept.
 - **Seasons.** Each night of the stay is charged once, at the rate of a season that it falls in. A
   contract that's been accepted has no night in two seasons.
-- **Fares.** A guest earns a discount that's for that season and room and for their age and place among
-  the children, and whose paying adults are in their own room. Of those, they get the one that's chosen as
-  described above, and none would have been cheaper. With a fixed price, their fare is just that amount.
-  With no discount, or under an offer that excludes discounts, they pay the full rate, and no fare is
-  above it. Only one child in a room is a discount's first, or its second, and an accepted contract has no
-  discount for an adult's age. Someone alone is charged that season's supplement, and nobody else is
-  charged one.
+- **Who earns a discount.** It has to be for that season and room, and for the child's age and place
+  among the children. Its paying adults have to be in the child's own room. Only one child in a room is
+  its first, or its second. A contract that's been accepted has no discount for an adult's age.
+- **Fares.** Of the discounts that a child earns, they get the one described under "The contract", and
+  no other would have been cheaper. If that's a fixed price, their fare is exactly that amount. With no
+  discount, or under an offer that excludes discounts, a guest's fare is the room's per-person rate. No
+  fare is above that rate.
+- **Supplements.** Someone alone in a room is charged that season's supplement, and nobody else is.
 - **Free nights.** An offer frees just as many nights as it says, and they're the cheapest in its
   seasons. Each room takes the offer, or none, that makes it cheapest. Totals are exact to the cent.
 - **The cheapest.** No arrangement that keeps those rules costs less than the first, whichever offers
   its rooms take. The others follow in order of price.
-- **Refusals.** If there's such an arrangement for a party of one or more, there's a quote. Otherwise the
-  reason is true: nobody, the first night with no season, no adult, the wishes, or the rooms.
-- **The form.** Its quote is always the one for its present party, dates and contract.
+- **Refusals.** If a party can be housed under those rules, it gets a quote. Otherwise the reason that's
+  given is true: the party is empty, a night has no season, there's no adult, the wishes can't be met, or
+  the rooms can't take the party.
+- **The form.** Its quote is never left over from an earlier party, dates or contract. That it passes
+  those to the calculation unchanged, and keeps the answer unchanged, is only tested.
 - **Saved quotes.** Adding one to the list leaves the others as they were. Deleting one removes just
-  that quote, and never a different one with its number. A saved arrangement gets a new price just if
-  its dates are still in season and its rooms can still be had.
-- **Rises and falls.** A price counts as up, down or unchanged just if the two contracts have the same
-  hotel and currency, and then by the exact difference. Putting that on the page is only tested.
-- **The calendar.** It covers every night of its contracts. Each arrival's price or reason is the form's
-  for that date, under the party, nights and contract that it was priced for, and one that was priced for
-  any others is never mixed in. Each arrival that's done is in exactly one row, which has its prices or
-  reasons. That the page asks for the present party, nights and contracts is only tested.
+  that quote, and never a different one with its number. A saved arrangement gets a new price if its dates
+  are still in season and rooms of the same names can still take the same people, and otherwise gets none.
+- **Rises and falls.** Two prices count as up, down or unchanged if their contracts have the same hotel
+  and currency, and never otherwise. The difference is exact.
+- **The calendar.** A finished one covers every night of its contracts. Each arrival has the form's price
+  or reason for that date, and is in exactly one row, which has that price or reason. Prices for another
+  party, number of nights or contract are never mixed in. That the page asks for the present ones is only
+  tested.
 
-Checked each time that the quotes file is read: that each quote's travelers, rooms and dates agree, that
-its arrangements are in order of price, and that each room's bill is what the quote's own copy of the
-contract gives. It's proved that a quote only passes if every bill has the right discounts, offer and
-free nights, and that every quote the program makes does pass. Which other edits it catches is mostly
-only tested. Whether the saved arrangements were the best ones is taken as saved, so a deleted
-arrangement can go unnoticed, and deleting the cheapest shows as a fall in price. The copy of the
-contract is taken as saved too.
+Each time that the quotes file is read, the program checks that each quote's travelers, rooms and dates
+agree, that its arrangements are in order of price, and that each room's bill is what the quote's own copy
+of the contract gives. It's proved that a wrong bill never passes, and that every quote the program makes
+does. The other checks are mostly only tested.
+
+Some edits to that file go unnoticed, such as deleting an arrangement, or changing a quote's copy of the
+contract so that it still gives the same bills. These can show as a rise or a fall that never happened.
 
 Only tested:
 - That the second to fifth arrangements are the next best, and that fewer rooms come first at one price.
   A slow model that lists every arrangement checks these on random contracts, along with each price and
   each reason for a refusal.
 - A saved arrangement's new price, and how the comparison reports it. The model checks these under
-  randomly changed contracts, hotels and currencies. The list of changed clauses only has examples.
+  randomly changed contracts, hotels and currencies. The list of changed clauses is only tested on
+  examples.
 - A calendar's rooms, changes, summary and export, how it shortens a reason, and that it has no extra
   arrivals. The model checks these on random contracts, alone and compared.
-- That a calendar gets finished, is only priced when it has to be, and holds up no key.
+- That a calendar of up to 1,100 arrivals is offered and gets finished, is only priced when it has to be,
+  and holds up no key.
 - That an export replaces its file whole or not at all, and never the contract or the quotes file.
 - That quotes saved by earlier versions still open at their prices. Three such files are kept as examples.
 - That a wish is recorded as it was entered, and stays with the same people when someone is removed.
 - That a breakdown shows each night at its price, and that they add up.
-- Turning the JSON of a contract or a quote into its values and back, the screens and keys, and the
-  wording. The proofs begin at the values that were read, and end before anything is drawn.
 - That the quotes file survives a crash, a failing disk and planners who save at the same time.
-
-Overflow and indexes are checked at run time where they aren't proved.
