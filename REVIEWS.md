@@ -54,3 +54,46 @@ All on the built program, in a terminal.
   while in use. Exports aimed at the quotes or the contract through links, at a pipe and at a full disk.
 - Reloading with the fifth arrangement chosen, emptying the party and the list, keys behind a dialog, pasting,
   resizing down to 1 by 1, a contract with 365 seasons and 30 rooms, and quitting during a calendar.
+
+## 2027-01-08, at e23e168
+A second review of the same code, which looked where the first didn't. I found no new bug. The one above
+is still open. "The family" and the default stay are as above.
+
+### For the owner to decide
+These follow the written rules, but could hurt a planner. I saw each of them.
+- **Two children in one room can both be its first child.** Replace the sample's discounts with two that have
+  `nth_child` 1 and two paying adults: 100% off for ages 2-6, and 50% off for 7-11. The family and Fay 6 get
+  the Family room at 885.00, with both discounts. A hotel that means one first child, the eldest, would bill
+  1,239.00. NOTES.md counts within each discount's ages, but README.md's "Only one child in a room is its
+  first" doesn't repeat that.
+- **A free baby cancels the single supplement.** From 07-17, Ann alone pays 660.00, or 882.00 in a Double. Add
+  Gus 1, and the Double is 552.00. A contract can't say that the supplement is for one paying guest.
+- **A small party's calendar is nearly as slow as a large one's,** and README.md gives a time only for eight.
+  I copied the sample's rooms to make 30, added the offers "8 for 7" to "15 for 14", and compared 14-night
+  stays over three years. With 156 weekly seasons, the family took 45 s on four cores, and eight people 52 s.
+  With 1,095 nightly seasons the family took 160 s. A brute-force Python model gave the same prices in 88 s on
+  one core.
+- **An export names no hotel, party or wishes.** Save the family, change the hotel to Hotel Alpenblick and the
+  Triple's Low rate to 55, reload, compare and export. The page says "at another hotel", but the file has only
+  `2027-04-01,7,660.00,EUR,Triple,,624.00,EUR,`, which whoever gets it could take for a rise.
+- **Saved doesn't warn that the contract's file has changed.** Save the family, raise that rate to 55, and
+  press `3` without `r`. It reads "under today's contract", "unchanged" and "None".
+- **A discount that nobody can earn is accepted without a word,** such as Teen, which needs two paying adults,
+  limited to the two-bed Double.
+
+### What I tried
+All on the built program, in a terminal.
+- What the Nights, Saved and Calendar pages show, against a new model. There were 115 random quotes for one to
+  six people without wishes, around a leap day, each followed by three random changes and reloads. All 3,774
+  nightly rows, 1,041 repriced arrangements and 345 compared calendars, with their summaries, agreed. "None"
+  was shown just when the contract was the same.
+- The mouse: clicks and the wheel on the form, Nights and the Saved list, and behind a dialog. More wishes than
+  their panel holds, and jumping through saved quotes of different widths.
+- 20 odd ways to type the nights or an age. Counts of 2^63 - 1 in a contract, and eight people for 3,652,424
+  nights at the highest rate and supplement, each saved and opened again.
+- Control, combining, invisible and right-to-left characters in the names of seasons, rooms, the currency and
+  a traveler, through a save and a restart.
+- A quotes file that was empty, a folder, the contract, in a missing folder, a dangling or looping link, or
+  shared through links. An export aimed at it through a chain of links, and a piped contract, reloaded.
+- 20 kills during a run of saves, closing the terminal during a calendar, and keys during a slow one.
+- A contract with 32,850 rates: reading it to the end, changing every rate, and saving 31 quotes (57 MB).
