@@ -1,4 +1,5 @@
 // These tests press keys and read the screen, with no terminal and a fake disk.
+import io
 import json
 import random
 import system { FakeDisk }
@@ -67,6 +68,56 @@ test "r loads a changed contract, and keeps the earlier one if that's invalid" {
     .contains("Still using the earlier contract. hotel.json: 2027-05-29 is in both")
   screen = planner.press(end)
   expect screen.contains("Hotel Bellevue · EUR") and not screen.contains("Still using")
+}
+
+const warning = "The contract's file has changed. Press r to load it."
+
+test "every page warns of a changed contract file, until r loads it" {
+  var planner = Planner()
+  _ = planner.press("{add_family}s")
+  amend_contract("52", "55")
+  expect planner.press("3").contains(each(warning, "624.00 EUR, unchanged"))
+  for page in ["1", "2", "4", "5"] { expect planner.press(page).contains(warning) }
+  expect not planner.press("r").contains(warning)
+  loaded = planner.press("3")
+  expect loaded.contains("660.00 EUR, up 36.00") and not loaded.contains(warning)
+  amend_contract(`"per_person": 55`, `"per_person": 56`)
+  expect planner.press(down).contains(warning)
+}
+
+test "the warning goes by the file's text, and outlasts a reload that fails" {
+  var planner = Planner()
+  _ = planner.press(add_family)
+  io.save("hotel.json", contract.sample_source)
+  expect not planner.press(down).contains(warning)
+
+  if each(true, false) {
+    io.save("hotel.json", contract.sample_source[..100])
+  } else {
+    io.remove("hotel.json")
+  }
+
+  expect planner.press(down).contains(warning)
+  expect planner.press("r").contains("Still using the earlier contract. hotel.json: ")
+  expect planner.press(down).contains(warning)
+  io.save("hotel.json", contract.sample_source)
+  expect not planner.press(down).contains(warning)
+
+  io.save("hotel.json", concat([contract.sample_source, " "]))
+  expect planner.press(down).contains(warning)
+  reloaded = planner.press("r")
+  expect reloaded.contains("The contract is unchanged.") and not reloaded.contains(warning)
+  expect not planner.press(down).contains(warning)
+}
+
+test "under the warning, a save and an export are still at the loaded contract's prices" {
+  var planner = Planner()
+  _ = planner.press_and_wait("{add_family}5")
+  amend_contract("52", "55")
+  expect planner.press("s").contains("Saved as quote 1.")
+  expect quotes_on_disk()[0].quote.lowest_price() == 624
+  expect planner.export()[1].starts_with("2027-04-01,7,624.00,")
+  expect planner.press(down).contains(warning)
 }
 
 test "a hotel's name that doesn't fit beside the tabs is cut, and its currency isn't" {
