@@ -120,6 +120,54 @@ test "under the warning, a save and an export are still at the loaded contract's
   expect planner.press(down).contains(warning)
 }
 
+// What the contract's file may hold, and whether that can be loaded. With none, it's missing.
+fn contract_versions() -> List<(List<u8>?, Bool)> {
+  sample = contract.sample_source
+  [
+    (copy sample, true),
+    (sample.replace("52", "55"), true),
+    (concat([sample, " "]), true),
+    (copy sample[..100], false),
+    (List<u8>(), false),
+    (none, false),
+  ]
+}
+
+test "after any key, on any page or dialog, it warns just if the file isn't what was loaded" (
+  seed: u64,
+) {
+  set_time_limit(120s)
+  versions = contract_versions()
+  var rng = random.new(seed), planner = Planner(), on_disk = 0, loaded = 0
+  _ = planner.press("{add_family}s")
+  for _ in 0..60 {
+    if rng.below(4) == 0 {
+      on_disk = rng.below(versions.size)
+      restore("hotel.json", versions[on_disk].0)
+    }
+
+    keys = planner.session.active_events().filter(event => event is :key(_, _))
+    key = keys[rng.below(keys.size)]
+    if key is :key(:char('q'), _) { continue }
+    if key is :key(:char('r'), _) and planner.app.dialog is none and versions[on_disk].1 {
+      loaded = on_disk
+    }
+
+    planner.session.send_event(key)
+    expect planner.press("").contains(warning) == (on_disk != loaded)
+    expect planner.app.form.terms == Contract.parse(versions[loaded].0 else panic("it was loaded"))
+  }
+}
+
+test "the built-in sample never warns, and nor does a contract that isn't from an ordinary file" {
+  Fs.files["/dev/contract"] = copy contract.sample_source
+  contract_file: Path? = if each(true, false) { "/dev/contract" } else { none }
+  var planner = Planner()
+  planner.app = App.open(Storage { ..planner.app.storage, contract_file })
+  Fs.files.clear()
+  expect not planner.press(add_family).contains(warning)
+}
+
 test "a hotel's name that doesn't fit beside the tabs is cut, and its currency isn't" {
   amend_contract("Hotel Miramar", "Grand Hotel Miramar Palace")
   var planner = Planner()
@@ -470,12 +518,12 @@ test "deleting leaves another quote that has the same number in a replaced file"
   expect screen.contains("Zed")
 }
 
-// Replaces the quotes file with an earlier version, or with nothing.
-fn restore(version: List<u8>?) {
+// Replaces a file with this version, or with nothing.
+fn restore(name: Str, version: List<u8>?) {
   if version is some(contents) {
-    Fs.files["quotes.json"] = copy contents
+    Fs.files[name] = copy contents
   } else {
-    _ = Fs.files.swap_remove("quotes.json")
+    _ = Fs.files.swap_remove(name)
   }
 }
 
@@ -489,7 +537,7 @@ test "whatever is done to the file meanwhile, a planner removes only the quote t
   _ = planners[0].press("aAnn\r41\r3")
   _ = planners[1].press("aZed\r50\r3")
   for _ in 0..20 {
-    if rng.below(3) == 0 { restore(versions[rng.below(versions.size)]) }
+    if rng.below(3) == 0 { restore("quotes.json", versions[rng.below(versions.size)]) }
     before = quotes_on_disk()
     edit planner = planners[rng.below(2)]
     if rng.below(2) == 0 and planner.app.archive.quotes.last() is some(newest) {
