@@ -19,6 +19,7 @@
 13. An export replaces its file whole or leaves it as it was. It's never of an unfinished or empty calendar, and never goes to the contract or the quotes file, even one that doesn't exist yet.
 14. No key waits for a calendar. One isn't priced until it's opened, or again unless the party, wishes, nights or contracts change.
 15. A child who gets a fixed price pays just that amount on each such night that isn't free.
+16. After a key, prices from an outdated contract file are never shown without the warning. Only `r` loads the file.
 
 ## Other rules that a planner would notice
 - Only an adult is a paying adult, which is anyone of the contract's `adult_age` or over. A teenager who pays the full rate doesn't earn a sibling's discount, and can't be the adult in a room.
@@ -26,6 +27,7 @@
 - An offer frees the room's cheapest nights, among those that it counts.
 - The first child is the eldest in that room whose age is in the discount's range.
 - The contract is a JSON file, which the planner edits elsewhere and reloads. The program never writes it.
+- The warning of a changed contract file takes the place of the bottom row of keys. It stays under any other message, and behind a dialog. A click doesn't look at the file.
 - One damaged quote has the whole file refused, until the planner mends or removes it by hand. The message gives the quote's number, unless the JSON itself or the numbering is broken.
 - An unsaved form is dropped without asking, both on quitting and when Enter puts a saved quote on the form.
 - Everyone keeps one room for the whole stay, and their age on arrival holds throughout.

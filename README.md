@@ -11,6 +11,10 @@ change the contract, and it shows what the change did, on that date or on every 
 Quotes are kept in quotes.json, or in the file that `--quotes FILE` names. It's laid out for a
 terminal of at least 80 by 24.
 
+Only `r` loads the contract again. While its file's text differs from what was loaded, or can't be read,
+every page says so from the next key on, and prices, saves and exports stay with what was loaded. The
+built-in sample and a piped contract never warn.
+
 Several hotels can share a quotes file. A quote for another hotel is shown beside the open contract's
 price, which is marked "at another hotel" and is never called up, down or unchanged. Hotels are told
 apart only by their exact names, so a hotel that's been renamed counts as another.
@@ -127,6 +131,7 @@ Only tested:
   arrivals. The model checks these on random contracts, alone and compared.
 - That a calendar of up to 1,100 arrivals is offered and gets finished, is only priced when it has to be,
   and holds up no key.
+- That a changed contract file is warned of after every key, and an unchanged one isn't.
 - That an export replaces its file whole or not at all, and never the contract or the quotes file.
 - That quotes saved by earlier versions still open at their prices. Three such files are kept as examples.
 - That a wish is recorded as it was entered, and stays with the same people when someone is removed.

@@ -13,7 +13,7 @@ import ./prices { Inquiry }
 import ./quote { Quote }
 import ./report { Report }
 import ./stay { Stay }
-import ./storage { Storage }
+import ./storage { Source, Storage }
 
 pub table Page | key: Char | title: Str {
   form         | '1'       | "Form"
@@ -42,6 +42,9 @@ pub data Comparison { saved: Quote, terms: Contract, report: Report }
 pub data App {
   storage: Storage,
   form: Form,
+  // What the form's contract was loaded from, and whether its file differed at the last key.
+  contract_source: Source?,
+  is_contract_outdated: Bool = false,
   // Shared, since the App is copied at every key.
   archive: Frozen<Archive>,
   page: Page = :form,
@@ -58,11 +61,17 @@ pub data App {
 }
 
 pub fn App.open(storage: Storage) -> App {
+  (terms, contract_source) = storage.read_contract()
   App {
     storage,
-    form: Form.blank(storage.read_contract()),
+    form: Form.blank(terms),
+    contract_source,
     archive: Frozen.of(storage.read_archive()),
   }
+}
+
+pub fn App.check_contract_file(edit self) {
+  @is_contract_outdated = @contract_source is some(loaded) and @storage.has_contract_changed(loaded)
 }
 
 pub fn App.reload_contract(edit self) {
@@ -71,7 +80,7 @@ pub fn App.reload_contract(edit self) {
     return
   }
 
-  terms = @storage.read_contract() catch e {
+  (terms, source) = @storage.read_contract() catch e {
     @notice = :failed("Still using the earlier contract. {e.message}")
     return
   }
@@ -80,6 +89,8 @@ pub fn App.reload_contract(edit self) {
     if terms == @form.terms { "The contract is unchanged." } else { "Loaded the changed contract." }
   )
   @form.set_terms(terms)
+  @contract_source = source
+  @is_contract_outdated = false
 }
 
 // Another run may have deleted the quote that's being compared, or given its number to another.

@@ -11,12 +11,29 @@ pub data Storage { contract_file: Path?, quotes_file: Path, export_file: Path }
 
 pub data StorageError { message: Text }
 
-pub fn Storage.read_contract(self) -> Contract {
-  path = @contract_file else return Contract.sample()
-  source = io.read(path) catch e { fail StorageError { message: "{e.unquoted()}" } }
-  Contract.parse(source) catch e {
+// The text of a contract's file. It's shared, since the App is copied at every key.
+pub type Source = Frozen<List<u8>>
+
+// The sample has no source to look at again, and nor does a pipe, which gives its text only once.
+pub fn Storage.read_contract(self) -> (Contract, Source?) {
+  path = @contract_file else return (Contract.sample(), none)
+  (kind, source) = (io.stat(path)?.kind, io.read(path)) catch e {
+    fail StorageError { message: "{e.unquoted()}" }
+  }
+
+  terms = Contract.parse(source) catch e {
     fail StorageError { message: "{path.display()}: {e.reason}" }
   }
+
+  (terms, if kind == :file { Frozen.of(source) } else { none })
+}
+
+// A file that can't be read counts as changed. This runs at every key, so it doesn't wait for a
+// pipe that has taken the file's place, or read on past the size that was loaded.
+pub fn Storage.has_contract_changed(self, loaded: Source) -> Bool {
+  path = @contract_file else return false
+  now = file_details.open_regular_file(path).read_all(loaded.value.size) catch _ { return true }
+  now != loaded.value
 }
 
 // The screen stands still while another run has the file, so this doesn't wait long.

@@ -14,6 +14,7 @@ const max_currency_width = 18
 pub fn show(edit app: App) {
   ui.intercept_keys(_ => {
     app.notice = none
+    app.check_contract_file()
     false
   })
 
@@ -62,17 +63,25 @@ const common_keys = [
   ("q", "quit"),
 ]
 
-// It's two rows tall unless a notice wraps, so that the page doesn't jump.
+const outdated = "The contract's file has changed. Press r to load it."
+
+// It's two rows tall, so that the page doesn't jump, unless a notice wraps or comes with the
+// warning.
 fn footer(app: App) {
   // A dialog shows its own keys and notices.
   if app.dialog is not none {
-    return ui.column(height: :fixed(2), () => {})
+    return ui.column(height: :fixed(2), () => {
+      ui.spacer()
+      if app.is_contract_outdated { ui.text(outdated, style: styles.bad) }
+    })
   }
 
   ui.key_help()
   match app.notice {
     some(:done(message)) => ui.text(message, style: styles.good)
     some(:failed(message)) => ui.text(message, style: styles.bad)
-    none => styles.hints(common_keys)
+    none => if not app.is_contract_outdated { styles.hints(common_keys) }
   }
+
+  if app.is_contract_outdated { ui.text(outdated, style: styles.bad) }
 }
