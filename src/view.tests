@@ -6,7 +6,7 @@ import system { FakeDisk }
 import tasks
 import extra/tui
 import ./archive { Archive, SavedQuote }
-import ./contract { Contract, Rate, RoomType, Season }
+import ./contract { Contract, Offer, Rate, RoomType, Season }
 import ./fixtures { kids_rate, sample_with }
 import ./form { Outcome }
 import ./money
@@ -427,6 +427,50 @@ test "an earlier version's quote is still compared with its own hotel's changed 
   screen = planner.press("3")
   expect screen.contains("Saved: 624.00 EUR") and screen.contains("Now: 660.00 EUR, up 36.00")
   expect not screen.contains("This quote is for")
+}
+
+const seven_for_six = Offer { name: "7 for 6", stay: 7, pay: 6 }
+
+// Saves Ann and Bob with the first offer as the only one, and shows Saved with the second.
+fn saved_after_moving(take terms: Contract, before: Offer, after: Offer) -> Text {
+  terms.free_night_offers = [before]
+  var planner = start_on(terms)
+  _ = planner.press("aAnn\r41\raBob\r39\rs")
+  terms.free_night_offers = [after]
+  Fs.files["hotel.json"] = json.encode(terms).into_bytes()
+  _ = planner.press("r")
+  planner.press("3")
+}
+
+fn twin_room(name: contract.Name, per_person: money.Price) -> RoomType {
+  RoomType { name, available: 4, beds: 2, rates: Map.of_pairs([("Low", Rate { per_person })]) }
+}
+
+test "an offer that moves from the room Double/Twin to Double and Twin is listed as a change" {
+  var terms = Contract.sample()
+  terms.rooms += [twin_room("Twin", 48), twin_room("Double/Twin", 45)]
+  screen = saved_after_moving(
+    terms,
+    Offer { ..seven_for_six, rooms: ["Double/Twin"] },
+    Offer { ..seven_for_six, rooms: ["Double", "Twin"] },
+  )
+  expect screen.contains("Saved: 540.00 EUR") and screen.contains("576.00 EUR, up 36.00")
+  expect screen.contains(`- 7 for 6: stay 7, pay 6, repeats, "Double/Twin" rooms only`)
+  expect screen.contains("+ 7 for 6: stay 7, pay 6, repeats, Double/Twin rooms only")
+}
+
+test "an offer that moves from Low and Mid to the season Low/Mid is listed as a change" {
+  var terms = Contract.sample()
+  terms.seasons[4].name = "Low/Mid"
+  for edit room in terms.rooms { room.rates["Low/Mid"] = room.rates["Low"] }
+  screen = saved_after_moving(
+    terms,
+    Offer { ..seven_for_six, seasons: ["Low", "Mid"] },
+    Offer { ..seven_for_six, seasons: ["Low/Mid"] },
+  )
+  expect screen.contains("Saved: 576.00 EUR") and screen.contains("672.00 EUR, up 96.00")
+  expect screen.contains("- 7 for 6: stay 7, pay 6, repeats, Low/Mid season only")
+  expect screen.contains(`+ 7 for 6: stay 7, pay 6, repeats, "Low/Mid" season only`)
 }
 
 test "the list names each quote's hotel" {

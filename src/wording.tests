@@ -21,3 +21,8 @@ test "a fixed price is shown as an amount for a night" {
   suite = ChildDiscount { name: "Suite", max_age: 5, fixed_price: 1234.5, paying_adults: 2 }
   expect discount_clause(suite) == "Suite: 1,234.50 a night, ages 0-5, with 2 adults"
 }
+
+test "in a list of rooms or seasons, only a name that has a slash is quoted" {
+  expect limits(["Low/Mid", "High"], ["Single", "Double/Twin", `The "Ritz"`])
+    == `, "Low/Mid"/High season only, Single/"Double/Twin"/The "Ritz" rooms only`
+}
