@@ -20,6 +20,7 @@
 14. No key waits for a calendar. One isn't priced until it's opened, or again unless the party, wishes, nights or contracts change.
 15. A child who gets a fixed price pays just that amount on each such night that isn't free.
 16. After a key, prices from an outdated contract file are never shown without the warning. Only `r` loads the file.
+17. If any term of the contract has changed, Saved lists a change, whatever the names contain.
 
 ## Other rules that a planner would notice
 - Only an adult is a paying adult, which is anyone of the contract's `adult_age` or over. A teenager who pays the full rate doesn't earn a sibling's discount, and can't be the adult in a room.
@@ -46,6 +47,7 @@
 - Saving keeps all of the quote's arrangements. Quotes that another run has saved appear at the next save, deletion or start.
 - Deleting removes a quote only if the file still has it just as it was shown. Otherwise the planner is told, and the list shows what the file has now.
 - Each row of the Saved list names its hotel. If a row is too wide, its party and hotel are cut with an ellipsis, and in the last resort the time that it was saved. The number, arrival, nights and price stay whole.
+- Changes to the contract go by its terms and not by their wording. So a clause can be listed as removed and added in the same words, as when the rooms `"A` and `B"` become the room `A/B`.
 - A table scrolls sideways only as far as its last column, and an ellipsis marks each side that's cut.
 - Beside a saved price, today's reads "at another hotel" if the hotels differ, and otherwise "in another currency" if the currencies do. Neither has a difference or a color.
 - A saved arrangement that the open contract doesn't allow is "no longer possible", or "not possible at this hotel" if it was saved for another. Both are red, and so is "Now: no quote.", whatever the hotel. The Calendar says the same of an arrival that has lost its price.

@@ -34,7 +34,7 @@ apart only by their exact names, so a hotel that's been renamed counts as anothe
 | … on an arrangement | Enter shows its nights. |
 | 2 Nights | Space goes to the next arrangement. Left and Right scroll a wide table. |
 | 3 Saved | Compares a saved quote with today's contract. Enter puts its party and dates on the form, `c` does that and compares it on the Calendar, and `x` deletes it. |
-| 4 Contract | Shows the terms as the program has read them. |
+| 4 Contract | Shows the terms as the program has read them. In a list of rooms or seasons, a name that has a slash is in double quotes. |
 | 5 Calendar | Enter opens the form at the row's first arrival, and `<` `>` change the number of nights. `e` exports it, and `c` stops comparing. |
 
 ## The calendar
@@ -125,8 +125,9 @@ Only tested:
   A slow model that lists every arrangement checks these on random contracts, along with each price and
   each reason for a refusal.
 - A saved arrangement's new price, and how the comparison reports it. The model checks these under
-  randomly changed contracts, hotels and currencies. The list of changed clauses is only tested on
-  examples.
+  randomly changed contracts, hotels and currencies.
+- That Saved lists a change if any term has changed. It's tried on each kind of term, and on names that can
+  pass for a clause's own wording.
 - A calendar's rooms, changes, summary and export, how it shortens a reason, and that it has no extra
   arrivals. The model checks these on random contracts, alone and compared.
 - That a calendar of up to 1,100 arrivals is offered and gets finished, is only priced when it has to be,

@@ -1,5 +1,6 @@
 // Sets a saved quote beside what the same party and dates cost under today's contract.
 import diff
+import json
 import ./billing
 import ./breakdown
 import ./contract { Contract }
@@ -8,7 +9,7 @@ import ./party { Party }
 import ./quote { Arrangement, Booking, Quote }
 import ./report { Report, Tone }
 import ./stay { Stretch }
-import ./wording
+import ./wording { Clause }
 
 spec fn can_keep(
   party: Party,
@@ -159,17 +160,19 @@ fn add_cheapest(edit report: Report, saved: Quote, terms: Contract) {
   add_rooms(edit report, today.arrangements[0], terms)
 }
 
-fn clauses(terms: Contract) -> List<Text> {
+fn clauses(terms: Contract) -> List<Clause> {
   wording.contract_sections(terms).flat_map(section => section.clauses)
 }
 
 fn add_contract_changes(edit report: Report, before: Contract, after: Contract) {
   report.add("Changes to the contract", :heading)
-  (was, now) = (clauses(before).join("\n") + "\n", clauses(after).join("\n") + "\n")
+  (was, now) = (clauses(before), clauses(after))
   if was == now { report.add("None") }
-  for row in diff.lines(was, now, 0) {
-    if row.kind is :removed { report.add("- {row.text.utf8_lossy().trim_end()}", :muted) }
-    if row.kind is :added { report.add("+ {row.text.utf8_lossy().trim_end()}") }
+
+  // Their JSON differs whenever the clauses do, which their words needn't.
+  for item in diff.items(was.map(each => json.encode(each)), now.map(each => json.encode(each))) {
+    if item is :removed(at) { report.add("- {was[at].words()}", :muted) }
+    if item is :added(at) { report.add("+ {now[at].words()}") }
   }
 }
 

@@ -1,8 +1,9 @@
 // Puts the program's values into a planner's words.
+import json { Json }
 import time { Date }
 import zone
 import ./billing { Bill }
-import ./contract { ChildDiscount, Contract, Name, Names, Offer, RoomType }
+import ./contract { Age, ChildDiscount, Contract, Name, Names, Offer, Rate, RoomType, Season }
 import ./money
 import ./party { Party, Traveler, Wish }
 import ./quote { NoQuote, Quote }
@@ -47,12 +48,29 @@ pub fn refusal(reason: NoQuote, terms: Contract) -> Text {
   }
 }
 
-pub data Section { title: Text, clauses: List<Text> }
+// One term of a contract. Two that differ can have the same words, since a name may hold anything.
+pub type Clause =
+  | hotel(Name)
+  | currency(Name)
+  | adult_age(Age)
+  | season(Season)
+  | room(RoomType)  // without its rates, which each have a clause
+  | rate(room: Name, season: Name, Rate?)
+  | discount(ChildDiscount)
+  | offer(Offer)
+
+pub Clause is Json
+
+pub data Section { title: Text, clauses: List<Clause> }
+
+fn listed(names: Names) -> Text {
+  names.map(name => if name.has('/') { "\"{name}\"" } else { "{name}" }).join("/")
+}
 
 fn limits(seasons: Names?, rooms: Names?) -> Text {
   var text = ""
-  if seasons is some(names) { text.add(", {names.join("/")} season only") }
-  if rooms is some(names) { text.add(", {names.join("/")} rooms only") }
+  if seasons is some(names) { text.add(", {listed(names)} season only") }
+  if rooms is some(names) { text.add(", {listed(names)} rooms only") }
   text
 }
 
@@ -63,9 +81,9 @@ fn room_clause(room: RoomType) -> Text {
   text
 }
 
-fn rate_clause(room: RoomType, season: Name) -> Text {
-  rate = room.rates.get(season) else return "{room.name}, {season}: closed"
-  var text = "{room.name}, {season}: {money.format(rate.per_person)} each"
+fn rate_clause(room: Name, season: Name, open_at: Rate?) -> Text {
+  rate = open_at else return "{room}, {season}: closed"
+  var text = "{room}, {season}: {money.format(rate.per_person)} each"
   if rate.single_supplement > 0 {
     text.add(", single supplement {money.format(rate.single_supplement)}")
   }
@@ -92,28 +110,45 @@ fn offer_clause(offer: Offer) -> Text {
   text + limits(offer.seasons, offer.rooms)
 }
 
+pub fn Clause.words(self) -> Text {
+  match self {
+    :hotel(name) => name
+    :currency(name) => "Prices are in {name}, per night"
+    :adult_age(age) => "Adults are {age} or over"
+    :season(season) => "{season.name}: {season.first_night} to {season.last_night}"
+    :room(room) => room_clause(room)
+    :rate(room, season, rate) => rate_clause(room, season, rate)
+    :discount(discount) => discount_clause(discount)
+    :offer(offer) => offer_clause(offer)
+  }
+}
+
 // The whole contract. Each clause makes sense by itself, so that two versions can be compared.
 pub fn contract_sections(terms: Contract) -> List<Section> {
   seasons = Set.of(terms.seasons.map(season => season.name)).keys()
   [
     Section {
       title: "Hotel",
-      clauses: [
-        terms.hotel,
-        "Prices are in {terms.currency}, per night",
-        "Adults are {terms.adult_age} or over",
-      ],
+      clauses: [:hotel(terms.hotel), :currency(terms.currency), :adult_age(terms.adult_age)],
     },
+    Section { title: "Seasons", clauses: terms.seasons.map(season => Clause.season(season)) },
     Section {
-      title: "Seasons",
-      clauses: terms.seasons.map(each => "{each.name}: {each.first_night} to {each.last_night}"),
+      title: "Rooms",
+      clauses: terms.rooms.map(room => Clause.room(RoomType { ..room, rates: Map() })),
     },
-    Section { title: "Rooms", clauses: terms.rooms.map(room_clause) },
     Section {
       title: "Rates",
-      clauses: terms.rooms.flat_map(room => seasons.map(season => rate_clause(room, season))),
+      clauses: terms.rooms.flat_map(
+        room => seasons.map(season => Clause.rate(room.name, season, room.rates.get(season)))
+      ),
     },
-    Section { title: "Child discounts", clauses: terms.child_discounts.map(discount_clause) },
-    Section { title: "Free nights", clauses: terms.free_night_offers.map(offer_clause) },
+    Section {
+      title: "Child discounts",
+      clauses: terms.child_discounts.map(each => Clause.discount(each)),
+    },
+    Section {
+      title: "Free nights",
+      clauses: terms.free_night_offers.map(offer => Clause.offer(offer)),
+    },
   ]
 }

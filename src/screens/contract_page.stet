@@ -9,7 +9,7 @@ pub fn show(terms: Contract) {
     for section in wording.contract_sections(terms) {
       ui.label(section.title, style: styles.heading)
       ui.column(padding: (2, 0), () => {
-        for clause in section.clauses { ui.text(clause) }
+        for clause in section.clauses { ui.text(clause.words()) }
         if section.clauses.is_empty() { ui.label("None", style: styles.muted) }
       })
     }
