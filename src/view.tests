@@ -875,6 +875,27 @@ test "an exported fall is negative, and another hotel's price has no change" {
   expect planner.export()[1] == "2027-04-01,7,600.00,EUR,Triple,,624.00,EUR,"
 }
 
+const add_wishes = "wa{down}t\r"  // on Ann, who is apart from Bob and then with Cy
+
+test "each exported line names the hotel, the party and the wishes" {
+  var planner = Planner()
+  _ = planner.press_and_wait("{add_family}{add_wishes}5")
+  lines = planner.export()
+  context = "Hotel Miramar,Ann 41 + Bob 39 + Cy 11,Ann apart from Bob + Ann with Cy"
+  expect lines[0] == "arrival,nights,price,currency,rooms,reason,hotel,party,wishes"
+  expect lines[1] == "2027-04-01,7,820.80,EUR,Double + Double,,{context}"
+  expect lines.last() == "2027-10-31,7,,EUR,,no season,{context}"
+}
+
+test "a comparison's export names both hotels" {
+  (hotel, change) = each(("Hotel Alpenblick", ""), ("Hotel Miramar", "36.00"))
+  var planner = compare_after([("Hotel Miramar", hotel), ("52", "55")])
+  expect planner.export()[..2] == [
+    "arrival,nights,price,currency,rooms,reason,was,was_currency,change,hotel,party,wishes,was_hotel",
+    "2027-04-01,7,660.00,EUR,Triple,,624.00,EUR,{change},{hotel},Ann 41 + Bob 39 + Cy 11,,Hotel Miramar",
+  ]
+}
+
 test "nothing is exported with no rows, or until the present calendar is finished" {
   var planner = Planner()
   expect planner.press("5e").contains("since it has no rows")
