@@ -16,7 +16,7 @@ import ./fares { Fare }
 import ./fixtures { date, finished_list, party_aged, report_lines }
 import ./form { Outcome }
 import ./money { Money, Price }
-import ./party { Party }
+import ./party { Party, Traveler }
 import ./prices { Inquiry, PriceList }
 import ./quote { Arrangement, NoQuote, Quote }
 import ./report { Line, Report, Tone }
@@ -760,13 +760,30 @@ fn Case.exported_line(self, arrival: Date, now: Expected) -> List<Text> {
   ]
 }
 
+// The wishes in the form's words and order.
+fn Case.wishes(self) -> List<Text> {
+  @party.wishes.map(wish => {
+    relation = if wish.sharing is :together { "with" } else { "apart from" }
+    "{@party.travelers[wish.first].name} {relation} {@party.travelers[wish.second].name}"
+  })
+}
+
+// What someone who has only one exported line needs, to tell whose price it is and where.
+fn Case.exported_context(self) -> List<Text> {
+  people = @people().map(person => "{@party.travelers[person].name} {@age(person)}")
+  [@terms.hotel, people.join(" + "), @wishes().join(" + ")]
+}
+
 type CalendarParty = Int where 1 <= it <= 4
 
 test "a calendar's rows, summary and export match the model" (seed: u64, size: CalendarParty) {
   set_time_limit(120s)
   var rng = random.new(seed)
   var case = random_case(edit rng, size)
-  case.terms.currency = ["EUR", "a,b", `"a"`, "a\nb", "a\r\nb", "=€ "][rng.below(6)]
+  names: List<Name> = ["EUR", "a,b", `"a"`, "a\nb", "a\r\nb", "=€ "]
+  case.terms.currency = names[rng.below(6)]
+  case.terms.hotel = names[rng.below(6)]
+  case.party.change(0, Traveler { name: names[rng.below(6)], age: case.age(0) })
   arrivals = arrivals_of(case.terms.seasons)
   expected = arrivals.map(arrival => case.expected_on(arrival))
 
@@ -784,8 +801,10 @@ test "a calendar's rows, summary and export match the model" (seed: u64, size: C
   }
 
   expect priced.summary() == "{cents.size} of {arrivals.size} arrivals priced{range}"
-  expect csv.rows(export.to_csv(priced), ',')[1..]
-    == List.filled_by(arrivals.size, at => case.exported_line(arrivals[at], expected[at]))
+  expect csv.rows(export.to_csv(priced), ',')[1..] == List.filled_by(
+    arrivals.size,
+    at => case.exported_line(arrivals[at], expected[at]) + case.exported_context(),
+  )
 }
 
 fn Case.verdict(self, saved: Contract, was: Expected, now: Expected) -> (Text, Tone) {
@@ -849,7 +868,10 @@ fn check_compared_calendar(seed: u64, size: Int, hotel: Name, currency: Name) ->
     }
 
     expect lines[at + 1]
-      == case.exported_line(arrivals[at], now) + [exported(was.cents), "EUR", exported(change)]
+      == case.exported_line(arrivals[at], now)
+        + [exported(was.cents), "EUR", exported(change)]
+        + case.exported_context()
+        + [saved.terms.hotel]
   }
 
   counts = ["up", "down", "unchanged", "newly possible", "no longer possible"].map(
