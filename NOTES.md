@@ -21,6 +21,7 @@
 15. A child who gets a fixed price pays just that amount on each such night that isn't free.
 16. After a key, prices from an outdated contract file are never shown without the warning. Only `r` loads the file.
 17. If any term of the contract has changed, Saved lists a change, whatever the names contain.
+18. Each exported line names the hotel, party and wishes that its prices are for, and both hotels if it's comparing.
 
 ## Other rules that a planner would notice
 - Only an adult is a paying adult, which is anyone of the contract's `adult_age` or over. A teenager who pays the full rate doesn't earn a sibling's discount, and can't be the adult in a room.
@@ -56,4 +57,4 @@
 - An unfinished calendar shows its rows so far. It goes on being priced behind the other pages, until the party, wishes, nights or contracts change.
 - The Calendar's chosen row goes by its date, so it stays with that arrival when the rows change. A new comparison starts at the top.
 - A stay that would end after 9999-12-31 is "no season" on the Calendar, and Enter says that the form can't take it.
-- An export's lines end in LF, and its names are just as the contract has them, even one that a spreadsheet would take for a formula.
+- An export's lines end in LF, and its names are just as the contract and the form have them, even one that a spreadsheet would take for a formula.

@@ -52,7 +52,8 @@ room types takes about half a minute, and many discounts and offers make that se
 
 `e` writes a finished calendar to calendar.csv, or to the file that `--export FILE` names, unless that's
 the contract or the quotes file. Each arrival has a line of `arrival,nights,price,currency,rooms,reason`,
-and comparing adds `was,was_currency,change`.
+then `was,was_currency,change` if it's comparing, then `hotel,party,wishes`, and last `was_hotel` if it's
+comparing. The party reads `Ann 41 + Bob 39`, and the wishes are in the form's words, joined in the same way.
 
 ## The contract
 [contracts/miramar.json](contracts/miramar.json) is an example. Beside `hotel`, `currency` and

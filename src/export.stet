@@ -2,11 +2,26 @@
 import csv
 import ./calendar { Arrival, Calendar }
 import ./money { Money }
+import ./prices { Inquiry }
+import ./wording
 
-const heading: List<Text> = ["arrival", "nights", "price", "currency", "rooms", "reason"]
-const compared_heading: List<Text> = heading + ["was", "was_currency", "change"]
+const price_titles: List<Text> = ["arrival", "nights", "price", "currency", "rooms", "reason"]
+const context_titles: List<Text> = ["hotel", "party", "wishes"]
+const heading = price_titles + context_titles
+
+const compared_heading: List<Text> =
+  price_titles + ["was", "was_currency", "change"] + context_titles + ["was_hotel"]
 
 fn amount(price: Money?) -> Text { price?.text() else "" }
+
+fn context(inquiry: Inquiry) -> List<Text> {
+  party = inquiry.party
+  [
+    inquiry.terms.hotel,
+    party.travelers.map(traveler => "{traveler.name} {traveler.age}").join(" + "),
+    party.wishes.map(wish => wording.wish(party, wish)).join(" + "),
+  ]
+}
 
 fn cells(arrival: Arrival) -> List<Text> {
   now = arrival.now
@@ -18,12 +33,13 @@ fn cells(arrival: Arrival) -> List<Text> {
     now.rooms,
     if now.answer is :refused(reason) { reason.words } else { "" },
   ]
-  was = arrival.was else return line
-  line + [
+  was = arrival.was else return line + context(now.inquiry.value)
+  compared: List<Text> = [
     amount(was.answer.price()),
     was.inquiry.terms.currency,
     amount(arrival.change()?.difference()),
   ]
+  line + compared + context(now.inquiry.value) + [was.inquiry.terms.hotel]
 }
 
 pub fn to_csv(finished: Calendar) -> Text {

@@ -847,32 +847,39 @@ fn Planner.export(edit self) -> List<Text> {
   Fs.files["calendar.csv"].utf8_lossy().lines().map(line => Text(line))
 }
 
+// The hotel, party and wishes of an exported line.
+const family_cells = "Hotel Miramar,Ann 41 + Bob 39 + Cy 11,"
+
 test "an export has a line for each arrival, with its names quoted" {
   amend_contract("Triple", `Triple, \"sea\"`)
   var planner = Planner()
   _ = planner.press_and_wait("{add_family}5")
   lines = planner.export()
-  expect lines.size == 215 and lines[0] == "arrival,nights,price,currency,rooms,reason"
-  expect lines.has(`2027-07-17,7,1485.00,EUR,"Triple, ""sea""",`)
-  expect lines[214] == "2027-10-31,7,,EUR,,no season"
+  expect lines.size == 215
+    and lines[0] == "arrival,nights,price,currency,rooms,reason,hotel,party,wishes"
+  expect lines.has(`2027-07-17,7,1485.00,EUR,"Triple, ""sea""",,` + family_cells)
+  expect lines[214] == "2027-10-31,7,,EUR,,no season,{family_cells}"
 }
 
 test "a comparison's export adds what it was, and the change" {
   var planner = compare_after([("04-01", "04-08"), ("10-31", "11-03")])
   lines = planner.export()
   expect lines.size == 218
-  expect lines[0] == "arrival,nights,price,currency,rooms,reason,was,was_currency,change"
-  expect lines[1] == "2027-04-01,7,,EUR,,no season,624.00,EUR,"
-  expect lines[8] == "2027-04-08,7,624.00,EUR,Triple,,624.00,EUR,0.00"
-  expect lines.has("2027-10-26,7,624.00,EUR,Triple,,,EUR,")
+  expect lines[0]
+    == "arrival,nights,price,currency,rooms,reason,was,was_currency,change,hotel,party,wishes,was_hotel"
+  expect lines[1] == "2027-04-01,7,,EUR,,no season,624.00,EUR,,{family_cells},Hotel Miramar"
+  expect lines[8] == "2027-04-08,7,624.00,EUR,Triple,,624.00,EUR,0.00,{family_cells},Hotel Miramar"
+  expect lines.has("2027-10-26,7,624.00,EUR,Triple,,,EUR,,{family_cells},Hotel Miramar")
 }
 
 test "an exported fall is negative, and another hotel's price has no change" {
   var planner = compare_after([("52", "50")])
-  expect planner.export()[1] == "2027-04-01,7,600.00,EUR,Triple,,624.00,EUR,-24.00"
+  expect planner.export()[1]
+    == "2027-04-01,7,600.00,EUR,Triple,,624.00,EUR,-24.00,{family_cells},Hotel Miramar"
   amend_contract("Miramar", "Alpenblick")
   _ = planner.press_and_wait("r")
-  expect planner.export()[1] == "2027-04-01,7,600.00,EUR,Triple,,624.00,EUR,"
+  expect planner.export()[1]
+    == "2027-04-01,7,600.00,EUR,Triple,,624.00,EUR,,Hotel Alpenblick,Ann 41 + Bob 39 + Cy 11,,Hotel Miramar"
 }
 
 const add_wishes = "wa{down}t\r"  // on Ann, who is apart from Bob and then with Cy
