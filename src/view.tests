@@ -23,6 +23,7 @@ const escape = "\x1b"
 const clear = "\x15"
 
 const add_family = "aAnn\r41\raBob\r39\raCy\r11\r"
+const add_wishes = "wa{down}t\r"  // Ann apart from Bob, and then Ann with Cy
 
 fn disk_with_contract() -> FakeDisk {
   var disk = FakeDisk.new()
@@ -291,6 +292,26 @@ test "a saved quote is the same in the next run, whatever has happened to the co
   amend_contract("52", "55")
   expect Planner().app.archive.quotes.map(saved => Outcome.quoted(saved.quote))
     == [planner.app.form.outcome]
+}
+
+test "Saved begins with a quote's wishes, if it has any" {
+  var planner = Planner()
+  _ = planner.press("{add_family}s{add_wishes}s")
+  var next_run = Planner()
+  with_wishes = next_run.press("3").replace("┃ ", "")
+  expect with_wishes.contains("""
+    ╮
+    │ Wishes │
+    │ Ann apart from Bob │
+    │ Ann with Cy │
+    │ │
+    │ Cheapest arrangement │
+    │ Saved: 820.80 EUR │
+    """)
+
+  without = next_run.press(down).replace("┃ ", "")
+  expect without.contains("╮\n│ Cheapest arrangement │\n│ Saved: 624.00 EUR │")
+  expect not without.contains("Wishes")
 }
 
 test "a save that fails says so, and can be tried again" {
@@ -881,8 +902,6 @@ test "an exported fall is negative, and another hotel's price has no change" {
   expect planner.export()[1]
     == "2027-04-01,7,600.00,EUR,Triple,,624.00,EUR,,Hotel Alpenblick,Ann 41 + Bob 39 + Cy 11,,Hotel Miramar"
 }
-
-const add_wishes = "wa{down}t\r"  // on Ann, who is apart from Bob and then with Cy
 
 test "each exported line names the hotel, the party and the wishes" {
   var planner = Planner()
