@@ -552,6 +552,14 @@ fn Case.movement(self, saved: Contract, before: Int, after: Int) -> (Text, Tone)
   if after > before { ("up {difference}", :bad) } else { ("down {difference}", :good) }
 }
 
+// The wishes in the form's words and order.
+fn Case.wishes(self) -> List<Text> {
+  @party.wishes.map(wish => {
+    relation = if wish.sharing is :together { "with" } else { "apart from" }
+    "{@party.travelers[wish.first].name} {relation} {@party.travelers[wish.second].name}"
+  })
+}
+
 // Names that are only nearly those of a drawn contract count as others.
 const other_hotels: List<Name> = ["Elsewhere", "random", "Random ", "Random Inn"]
 const other_currencies: List<Name> = ["CHF", "eur"]
@@ -577,12 +585,16 @@ fn check_comparison(
 
   report = comparison.compare(saved, case.terms)
   lines = List.filled_by(report.line_count(), at => report.line(at))
-  expect lines[0].text
-    == if is_same_hotel {
-      "Cheapest arrangement"
-    } else {
-      "This quote is for Random. The open contract is for {case.terms.hotel}."
-    }
+
+  // Before any price, the page says what the list of quotes doesn't: another hotel, and each wish.
+  var opening = List<Text>()
+  if not is_same_hotel {
+    opening += ["This quote is for Random. The open contract is for {case.terms.hotel}.", ""]
+  }
+
+  if case.party.wishes.size > 0 { opening += ["Wishes"] + case.wishes() + [""] }
+  opening.push("Cheapest arrangement")
+  expect report_lines(report)[..opening.size] == opening
 
   // Nothing anywhere on the page speaks of a change between prices that can't be compared.
   if not (is_same_hotel and is_same_currency) {
@@ -758,14 +770,6 @@ fn Case.exported_line(self, arrival: Date, now: Expected) -> List<Text> {
     now.rooms,
     now.reason,
   ]
-}
-
-// The wishes in the form's words and order.
-fn Case.wishes(self) -> List<Text> {
-  @party.wishes.map(wish => {
-    relation = if wish.sharing is :together { "with" } else { "apart from" }
-    "{@party.travelers[wish.first].name} {relation} {@party.travelers[wish.second].name}"
-  })
 }
 
 // What someone who has only one exported line needs, to tell whose price it is and where.
