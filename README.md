@@ -33,7 +33,7 @@ apart only by their exact names, so a hotel that's been renamed counts as anothe
 | … on a traveler | Enter edits, `+` `-` change the age, and `x` removes. `w` lists the others: `t` must share, `a` must stay apart, `e` either way. |
 | … on an arrangement | Enter shows its nights. |
 | 2 Nights | Space goes to the next arrangement. Left and Right scroll a wide table. |
-| 3 Saved | Compares a saved quote with today's contract. Enter puts its party and dates on the form, `c` does that and compares it on the Calendar, and `x` deletes it. |
+| 3 Saved | Lists a saved quote's wishes, and compares it with today's contract. Enter puts its party and dates on the form, `c` does that and compares it on the Calendar, and `x` deletes it. |
 | 4 Contract | Shows the terms as the program has read them. In a list of rooms or seasons, a name that has a slash is in double quotes. |
 | 5 Calendar | Enter opens the form at the row's first arrival, and `<` `>` change the number of nights. `e` exports it, and `c` stops comparing. |
 

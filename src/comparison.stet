@@ -147,6 +147,13 @@ fn add_rooms(edit report: Report, arrangement: Arrangement, terms: Contract) {
   }
 }
 
+fn add_wishes(edit report: Report, party: Party) {
+  if party.wishes.is_empty() { return }
+  report.add("Wishes", :heading)
+  for wish in party.wishes { report.add(wording.wish(party, wish)) }
+  report.add("")
+}
+
 fn add_cheapest(edit report: Report, saved: Quote, terms: Contract) {
   report.add("Cheapest arrangement", :heading)
   report.add("Saved: {money.format(saved.lowest_price())} {saved.terms.currency}")
@@ -199,6 +206,7 @@ pub fn compare(saved: Quote, terms: Contract) -> Report {
     report.add("")
   }
 
+  add_wishes(edit report, saved.party)
   add_cheapest(edit report, saved, terms)
   report.add("")
   add_contract_changes(edit report, saved.terms, terms)
