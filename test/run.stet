@@ -1,11 +1,14 @@
 // Types into the built program, PROGRAM, on a terminal of its own, and checks what it draws.
 import exec
 import io
+import json
 import net
 import settings
 import tasks
 import time { Date }
 import extra/tui
+import /src/contract { Contract, Name, Names, Offer, Rate, RoomType, Season }
+import /src/money { Money }
 
 const sample: [u8] = embed "../contracts/miramar.json"
 
@@ -140,10 +143,81 @@ fn work_and_quit_during_a_calendar() {
   })
 }
 
+// Each week's own season, and the sample's season that it stands for.
+type Weeks = List<(Name, Name)>
+
+fn weekly(limit: Names?, weeks: Weeks) -> Names? {
+  names = try limit
+  Names.of(weeks.filter(week => names.has(week.1)).map(week => week.0))
+}
+
+// The sample with a season for each week, 30 types of room and ten offers.
+fn weekly_contract(week_count: Size, rise: Int) -> Text {
+  var terms = Contract.sample()
+  start = terms.earliest_night().day_number()
+  weeks: Weeks = List.filled_by(week_count, at => (Name("S{at}"), terms.seasons[at % 3].name))
+  terms.seasons = List.filled_by(week_count, at => Season {
+    name: weeks[at].0,
+    first_night: Date.from_day_number(start + 7 * at),
+    last_night: Date.from_day_number(start + 7 * at + 6),
+  })
+
+  terms.rooms = List.filled_by(30, at => {
+    (room, round) = (terms.rooms[at % 4], at / 4)
+    var rates = Map<Text, Rate>()
+    for (season, like) in weeks {
+      rate = room.rates[like]
+      rates[season] = Rate { ..rate, per_person: rate.per_person + Money(round + rise) }
+    }
+
+    RoomType { ..room, name: if round == 0 { room.name } else { "{room.name} {round}" }, rates }
+  })
+
+  for edit discount in terms.child_discounts { discount.seasons = weekly(discount.seasons, weeks) }
+  for edit offer in terms.free_night_offers { offer.seasons = weekly(offer.seasons, weeks) }
+  for stay in 8..=15 {
+    terms.free_night_offers.push(Offer { name: "{stay} for {stay - 1}", stay, pay: stay - 1 })
+  }
+
+  json.encode(terms)
+}
+
+// Saves the party for 14 nights, raises every rate and compares. Returns how long that took.
+fn time_comparison(week_count: Size, ages: [Int], first_prices: Str) -> Duration {
+  var taken = 0s
+  io.save("hotel.json", weekly_contract(week_count, 0))
+  with_program((edit desk) => {
+    desk.press("{ages.map(age => "a\r{age}\r").join("")}d\r\x1514\rs", "Saved as quote")
+    io.save("hotel.json", weekly_contract(week_count, 1))
+    desk.press("r3", "EUR, up")
+    start = Clock.monotonic()
+    desk.press(
+      "c",
+      "{(7 * week_count - 13).with_commas()} up, 0 down, 0 unchanged, 0 newly possible",
+    )
+    taken = Clock.monotonic() - start
+    desk.press("", first_prices)
+  })
+
+  taken
+}
+
+// Eight people can be grouped in 255 ways, and three in seven. Going by the eight's time, and not
+// by the clock, suits a machine of any speed.
+fn price_a_small_party_sooner_than_a_large_one() {
+  for_eight = time_comparison(26, [41, 39, 11, 70, 68, 6, 1, 14], "up 64.60")
+  for_one = time_comparison(26, [41], "up 12.00")
+  for_three = time_comparison(26, [41, 39, 11], "up 27.50")
+  if max(for_one, for_three) > for_eight / 4 {
+    panic("one took {for_one} and three {for_three}, against {for_eight} for eight")
+  }
+}
+
 fn main() {
   compare_across_runs()
   quote_eight_for_a_year()
   quote_seven_children_at_a_fixed_price()
   export_the_longest_calendar()
   work_and_quit_during_a_calendar()
+  price_a_small_party_sooner_than_a_large_one()
 }
