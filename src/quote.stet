@@ -135,6 +135,8 @@ fn letting_for(
   room_type: Size,
   group: Group,
 ) -> Letting? {
+  // No time goes on billing a group with someone who isn't in the party.
+  claim before billing.bill_for(_, _, _, _) { group < 1 << party.travelers.size }
   claim (result is not none) == is_allowed(party, group, terms.rooms[room_type], terms.adult_age)
   claim if result is some(letting) {
     letting.price

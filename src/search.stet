@@ -156,6 +156,13 @@ pub fn best_plans(vacancies: [Vacancy], everyone: Group) -> List<Plan> {
   claim is_cheapest_first(result)
   claim is_unbeaten(vacancies, vacancies.size, everyone, result)
 
+  // No time goes on housing someone who isn't in the party.
+  claim before extend(_, _, _, housed) {
+    every position in 0..max_travelers {
+      if includes(housed, position) { includes(everyone, position) }
+    }
+  }
+
   var shortlists = List.filled(group_count, List<Plan>())
   shortlists[0] = [Plan {}]
   for next in 0..vacancies.size {
