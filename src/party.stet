@@ -13,6 +13,8 @@ pub type Group = u8
 
 pub fn includes(group: Group, position: Position) -> Bool { (group >> position) & 1 == 1 }
 
+pub fn is_part_of(group: Group, whole: Group) -> Bool { group & whole == group }
+
 // The age is the one on the day of arrival, and holds for the whole stay.
 pub data Traveler { name: Name, age: Age }
 

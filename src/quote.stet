@@ -7,7 +7,7 @@ import ./billing { Bill }
 import ./contract { Age, Contract, RoomType }
 import ./fares { count_adults }
 import ./money { Money }
-import ./party { Group, Party, includes, max_travelers }
+import ./party { Group, Party, includes, is_part_of, max_travelers }
 import ./search { Letting, Plan, Vacancy }
 import ./stay { Stay, Stretch }
 
@@ -32,7 +32,8 @@ pub fn Quote.lowest_price(self) -> Money { @arrangements[0].total() }
 // Who may have a room to themselves.
 pub spec fn is_allowed(party: Party, group: Group, room: RoomType, adult_age: Age) -> Bool {
   guests = party.members(group)
-  room.min_guests <= guests.size <= room.beds
+  is_part_of(group, party.everyone())
+    and room.min_guests <= guests.size <= room.beds
     and (any guest in guests { guest.age >= adult_age })
     and (if room.max_adults is some(most) {
       guests.count(guest => guest.age >= adult_age) <= most
@@ -121,6 +122,7 @@ pub spec fn is_cheapest_first(arrangements: [Arrangement]) -> Bool {
 pub fn may_occupy(party: Party, group: Group, room: RoomType, adult_age: Age) -> Bool {
   claim result == is_allowed(party, group, room, adult_age)
 
+  if not is_part_of(group, party.everyone()) { return false }
   guests = party.members(group)
   adults = count_adults(guests, adult_age)
   room.min_guests <= guests.size <= room.beds

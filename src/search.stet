@@ -4,7 +4,7 @@
 part proofs/search
 
 import ./money { Money }
-import ./party { Group, includes, max_travelers }
+import ./party { Group, includes, is_part_of, max_travelers }
 
 pub const shortlist_size = 5
 pub const group_count = 1 << max_travelers
@@ -114,7 +114,7 @@ fn consider(edit shortlist: List<Plan>, take plan: Plan) {
 // group's shortlist for the vacancies before it.
 fn extend(vacancies: [Vacancy], next: Size, earlier: [List<Plan>], housed: Group) -> List<Plan> {
   proved require next < vacancies.size and earlier.size == group_count
-  proved require every group: Group { is_shortlist(vacancies, next, group, earlier[group]) }
+  proved require are_shortlists(vacancies, next, housed, earlier)
 
   claim every plan in result { is_sound(vacancies, next + 1, housed, plan) }
   claim is_cheapest_first(result)
@@ -130,7 +130,7 @@ fn extend(vacancies: [Vacancy], next: Size, earlier: [List<Plan>], housed: Group
     }
 
     group = u8(number)
-    if group & housed != group { continue }
+    if not is_part_of(group, housed) { continue }
     letting = vacancies[next].lettings[group] else continue
     spec before = shortlist
     for rank, plan in earlier[housed ^ group] {
@@ -166,11 +166,13 @@ pub fn best_plans(vacancies: [Vacancy], everyone: Group) -> List<Plan> {
   var shortlists = List.filled(group_count, List<Plan>())
   shortlists[0] = [Plan {}]
   for next in 0..vacancies.size {
-    // Each group's shortlist starts with the cheapest way to house it in the vacancies so far.
-    invariant every group: Group { is_shortlist(vacancies, next, group, shortlists[group]) }
+    // Each shortlist starts with the cheapest way to house its group in the vacancies so far.
+    invariant are_shortlists(vacancies, next, everyone, shortlists)
 
-    shortlists =
-      List.filled_by(group_count, housed => extend(vacancies, next, shortlists, u8(housed)))
+    shortlists = List.filled_by(group_count, number => {
+      housed = u8(number)
+      if is_part_of(housed, everyone) { extend(vacancies, next, shortlists, housed) } else { [] }
+    })
   }
 
   shortlists[everyone]

@@ -213,6 +213,11 @@ fn price_a_small_party_sooner_than_a_large_one() {
   }
 }
 
+fn compare_three_years_for_a_small_party() {
+  _ = time_comparison(156, [41], "826.00     838.00  up 12.00")
+  _ = time_comparison(156, [41, 39, 11], "1,771.25   1,798.75  up 27.50")
+}
+
 fn main() {
   compare_across_runs()
   quote_eight_for_a_year()
@@ -220,4 +225,5 @@ fn main() {
   export_the_longest_calendar()
   work_and_quit_during_a_calendar()
   price_a_small_party_sooner_than_a_large_one()
+  compare_three_years_for_a_small_party()
 }

@@ -8,6 +8,13 @@ spec fn is_shortlist(vacancies: [Vacancy], used: Int, housed: Group, plans: [Pla
     and is_unbeaten(vacancies, used, housed, plans)
 }
 
+// There's a shortlist for each part of `whole`.
+spec fn are_shortlists(vacancies: [Vacancy], used: Int, whole: Group, lists: [List<Plan>]) -> Bool {
+  lists.size == group_count and every group: Group {
+    if is_part_of(group, whole) { is_shortlist(vacancies, used, group, lists[group]) }
+  }
+}
+
 proof fn dividing_with_one_more(groups: [Group], group: Group, housed: Group) {
   claim divides(groups + [group], housed)
     == (group & housed == group and divides(groups, housed ^ group))
@@ -41,7 +48,7 @@ proof fn trying_every_group_is_enough(
   plans: [Plan],
 ) {
   require earlier.size == group_count
-  require every group: Group { is_shortlist(vacancies, next, group, earlier[group]) }
+  require are_shortlists(vacancies, next, housed, earlier)
   require every group: Group { has_tried(vacancies, next, earlier, housed, group, plans) }
 
   claim is_unbeaten(vacancies, next + 1, housed, plans)
