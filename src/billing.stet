@@ -339,8 +339,8 @@ pub fn bill_for(terms: Contract, room: RoomType, stretches: [Stretch], guests: [
   // No offer makes a room dearer, even one that costs the children their discounts.
   claim result.total() <= bill_without_offer(terms, room, stretches, guests).total()
 
-  var best = bill_without_offer(terms, room, stretches, guests)
-  spec plain = best
+  plain = bill_without_offer(terms, room, stretches, guests)
+  var best = copy plain
   proof no_offer_has_one_price(plain.charges, terms, room, stretches, guests)
   for at, offer in terms.free_night_offers {
     invariant best.is_by_contract(terms, room, stretches, guests) and best.cents() <= plain.cents()
@@ -353,7 +353,12 @@ pub fn bill_for(terms: Contract, room: RoomType, stretches: [Stretch], guests: [
     }
 
     if not is_among(offer.rooms, room.name) { continue }
-    var offered = bill_without_offer(terms, room, stretches, guests, offer.with_child_discounts)
+    var offered = if offer.with_child_discounts {
+      copy plain
+    } else {
+      bill_without_offer(terms, room, stretches, guests, with_child_discounts: false)
+    }
+
     offered.apply(offer)
     proof an_offer_has_one_price(offer, offered.charges, terms, room, stretches, guests)
     if offered.total() < best.total() { best = offered }
