@@ -1,7 +1,7 @@
 # Notes
 
 ## Open questions
-- **Should a child get a fixed price that's above the room's per-person rate?** They don't, since it would make the room dearer, which rule 6 forbids. In that room and season they get another discount, or pay the rate. A fixed price that equals the rate is given and named, as 0% off is.
+None.
 
 ## Rules that must always hold
 1. Every traveler has exactly one bed: each is in one room, no room is over its limits, and no more rooms are used than the hotel has.
@@ -35,6 +35,7 @@
 - Everyone keeps one room for the whole stay, and their age on arrival holds throughout.
 - A discounted fare is rounded to the cent for each guest and night, with half a cent going up.
 - A child discount has a percentage or a fixed price, and never both. A contract with both or neither is refused by that discount's name, and a saved quote with one is damaged.
+- A fixed price that equals the room's rate is given and named, as 0% off is.
 - Of a child's percentages only the largest counts, even if a smaller one rounds to the same fare. Between that and their fixed prices, the lowest fare after rounding wins.
 - Of two equal percentages or offers, the one that's listed first is given. So it is when a fixed price ties with the largest percentage, or with another fixed price. An offer that saves nothing isn't taken. A saved bill that chooses otherwise is damaged, even at the same price.
 - A free night is wholly free, single supplement included. Among nights at one price, the latest is the free one.

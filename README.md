@@ -47,8 +47,10 @@ one, and the change. The arrivals, and their limit, then run from the earliest n
 to the latest of either. If the amounts are too wide for one line, each row takes two.
 
 The sample fills at once. A large contract is priced in the background, on all cores, while the page
-counts the arrivals that are done. On four cores, a year of week-long stays for eight people under 30
-room types takes about half a minute, and many discounts and offers make that several minutes.
+counts the arrivals that are done. On four cores, comparing three years of 14-night stays under 156 seasons,
+30 room types, six discounts and ten offers takes about 2 seconds for one adult, 4 for a family of three,
+and 45 for eight people. Larger rooms or shorter seasons take longer: eight people need about a minute for
+one year if every room has eight beds, and the family's comparison takes 40 seconds with a season for each night.
 
 `e` writes a finished calendar to calendar.csv, or to the file that `--export FILE` names, unless that's
 the contract or the quotes file. Each arrival has a line of `arrival,nights,price,currency,rooms,reason`,
@@ -112,6 +114,8 @@ Proved, for any contract, party and stay:
   or reason for that date, and is in exactly one row, which has that price or reason. Prices for another
   party, number of nights or contract are never mixed in. That the page asks for the present ones is only
   tested.
+- **Small parties.** A quote's search never prices or houses a group with someone who isn't in the party.
+  How much time that saves is only tested.
 
 Each time that the quotes file is read, the program checks that each quote's travelers, rooms and dates
 agree, that its arrangements are in order of price, and that each room's bill is what the quote's own copy
@@ -137,5 +141,6 @@ Only tested:
 - That an export replaces its file whole or not at all, and never the contract or the quotes file.
 - That quotes saved by earlier versions still open at their prices. Three such files are kept as examples.
 - That a wish is recorded as it was entered, and stays with the same people when someone is removed.
+- That Saved lists each of a quote's wishes, and each exported line names its hotel, party and wishes.
 - That a breakdown shows each night at its price, and that they add up.
 - That the quotes file survives a crash, a failing disk and planners who save at the same time.
