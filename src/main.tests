@@ -3,6 +3,7 @@ import sockets { FakeSignals }
 import system { FakeDisk, FakeEnv, FakeLog, FakeStdin, FakeStdout }
 import unix { FakeTerminal }
 import ./fixtures
+import ./keys { add_ann_and_cy, add_family, set_dates }
 
 with Env = FakeEnv.new(),
   Fs, Disk, FileInfo, FileControl = FakeDisk.new(),
@@ -72,9 +73,9 @@ test "the calendar fills in by itself, and --export chooses where it goes" {
 
 // Saves a quote with these keys, and changes the first place in the file that has `part`. Then the
 // program has to refuse to start.
-fn check_edit_is_refused(keys: Str, part: Str, replacement: Str) {
+fn check_edit_is_refused(typed: Str, part: Str, replacement: Str) {
   run_as_written()
-  Stdin.after(1s, "{keys}sq")
+  Stdin.after(1s, "{typed}sq")
   expect main() == 0
   (before, after) = Fs.files["quotes.json"].cut_bytes(part)
   edited = concat([before, replacement, after else panic("the quote doesn't have that part")])
@@ -86,17 +87,13 @@ fn check_edit_is_refused(keys: Str, part: Str, replacement: Str) {
     and Log.lines[0].starts_with("holiday-quote: quotes.json is damaged: quote 1 ")
 }
 
-const add_family = "aAnn\r41\raBob\r39\raCy\r11\r"
-
-fn week_from(arrival: Str) -> Text { "d\x15{arrival}\r\x157\r" }
-
 test "it doesn't start with a quote that gives an adult the infant's discount" {
   check_edit_is_refused(add_family, `{"price":52.00}`, `{"price":0.00,"discount":"Infant"}`)
 }
 
 test "it doesn't start with a quote that gives a discount without its two paying adults" {
   check_edit_is_refused(
-    "aAnn\r41\raCy\r11\r" + week_from("2027-07-17"),
+    add_ann_and_cy + set_dates("2027-07-17", "7"),
     `{"price":92.00}]`,
     `{"price":46.00,"discount":"First child"}]`,
   )
@@ -106,7 +103,7 @@ test "it doesn't start with a quote whose free night has been moved to a dearer 
   high_nights = `{"stretch":{"season":"High","first_night":"2027-07-10","nights":2},"fares":[`
     + `{"price":99.00},{"price":99.00},{"price":49.50,"discount":"First child"}],"supplement":0.00`
   check_edit_is_refused(
-    add_family + week_from("2027-07-05"),
+    add_family + set_dates("2027-07-05", "7"),
     "\"free_nights\":1},{high_nights},\"free_nights\":0",
     "\"free_nights\":0},{high_nights},\"free_nights\":1",
   )

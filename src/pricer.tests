@@ -15,6 +15,8 @@ fn wait_for_pricer() {
   _ = progress_made.wait_until(forever, () => Pricer.next_job() is none)
 }
 
+pub fn price_all_wanted() { tasks.cancel_when(wait_for_pricer, work) }
+
 test "a list that's been stopped goes on from where it was, once it's asked for again" {
   inquiry = inquiry_for(3)
   _ = Pricer.ask([inquiry])
@@ -28,9 +30,9 @@ test "a list that's been stopped goes on from where it was, once it's asked for 
 test "a finished list isn't priced again when another joins it or leaves" {
   (one, other) = (inquiry_for(3), inquiry_for(4))
   _ = Pricer.ask([one])
-  tasks.cancel_when(wait_for_pricer, work)
+  price_all_wanted()
   expect Pricer.ask([other, one]).map(list => list.next_arrival()) == [date("2027-04-01"), none]
-  tasks.cancel_when(wait_for_pricer, work)
+  price_all_wanted()
   _ = Pricer.ask([other])
   _ = Pricer.ask([other, one])
   expect Pricer.next_job() is none

@@ -2,56 +2,25 @@
 import io
 import json
 import random
-import system { FakeDisk }
-import tasks
-import extra/tui
-import ./archive { Archive, SavedQuote }
+import ./archive { Archive }
 import ./contract { Contract, Offer, Rate, RoomType, Season }
 import ./fixtures { kids_rate, sample_with }
 import ./form { Outcome }
+import ./keys {
+  add_adults, add_ann_and_cy, add_family, add_wishes, clear, down, end, escape, left, right,
+  set_dates, up,
+}
 import ./money
+import ./planner {
+  Planner, amend_contract, compare_after, disk_with_contract, price_some_arrivals, quotes_on_disk,
+  restore, start_on, write_contract,
+}
 import ./pricer { Pricer }
 import ./prices { Day }
 import ./quote { Quote }
 import ./storage { Storage }
 
-const down = "\x1b[B"
-const right = "\x1b[C"
-const left = "\x1b[D"
-const end = "\x1b[F"
-const escape = "\x1b"
-const clear = "\x15"
-
-const add_family = "aAnn\r41\raBob\r39\raCy\r11\r"
-const add_wishes = "wa{down}t\r"  // Ann apart from Bob, and then Ann with Cy
-
-fn disk_with_contract() -> FakeDisk {
-  var disk = FakeDisk.new()
-  disk.files["hotel.json"] = copy contract.sample_source
-  disk
-}
-
 with Fs, Disk, FileInfo, FileControl = disk_with_contract()
-
-type Planner { app: App, session: ui.Session }
-
-fn Planner.new(export_file: Path = "calendar.csv") -> Planner {
-  Planner {
-    app: App.open(Storage { contract_file: "hotel.json", quotes_file: "quotes.json", export_file }),
-    session: ui.Session.new((80, 24)),
-  }
-}
-
-// Returns the screen after these keys, with each run of spaces as one.
-fn Planner.press(edit self, keys: Str) -> Text {
-  @session.send_keys(keys)
-  frame = @session.render((edit provider) => with ui.View = edit provider { show(edit @app) })
-  frame.text().lines().map(line => line.words().list().join(" ")).join("\n")
-}
-
-fn amend_contract(part: Str, replacement: Str) {
-  Fs.files["hotel.json"] = Fs.files["hotel.json"].replace(part, replacement)
-}
 
 test "the whole contract can be read" {
   var planner = Planner()
@@ -203,11 +172,9 @@ test "a mistake in a traveler is explained, and can be mended or dropped" {
 
 test "names are optional, and there's no room for a ninth traveler" {
   var planner = Planner()
-  expect planner.press("a\r30\r".repeat(8)).contains("Guest 8 30 adult")
+  expect planner.press(add_adults(8)).contains("Guest 8 30 adult")
   expect planner.press("a").contains("A party has at most eight travelers.")
 }
-
-fn set_dates(arrival: Str, length: Str) -> Text { "d{clear}{arrival}\r{clear}{length}\r" }
 
 test "dates are typed, or moved a day at a time" {
   var planner = Planner()
@@ -290,8 +257,7 @@ test "a saved quote is the same in the next run, whatever has happened to the co
   expect planner.press("s").contains("There's no quote to save.")
   expect planner.press("{add_family}wt\rs").contains("Saved as quote 1.")
   amend_contract("52", "55")
-  expect Planner().app.archive.quotes.map(saved => Outcome.quoted(saved.quote))
-    == [planner.app.form.outcome]
+  expect quotes_on_disk().map(saved => Outcome.quoted(saved.quote)) == [planner.app.form.outcome]
 }
 
 test "Saved begins with a quote's wishes, if it has any" {
@@ -394,22 +360,17 @@ fn alpenblick() -> Contract {
   terms
 }
 
-fn start_on(terms: Contract) -> Planner {
-  Fs.files["hotel.json"] = json.encode(terms).into_bytes()
-  Planner()
-}
-
 const two_hotels = "This quote is for Hotel Miramar. The open contract is for Hotel Alpenblick."
 
 test "another hotel's price isn't called a rise" {
   var at_miramar = Planner()
   _ = at_miramar.press("{add_family}s")
-  var planner = start_on(alpenblick())
+  var planner = start_on(json.encode(alpenblick()))
   screen = planner.press("aDee\r41\raEli\r39\rs3")
   expect screen.contains("Now: 816.00 EUR, unchanged") and not screen.contains("This quote is for")
   expect planner.press(down)
     .contains(each(two_hotels, "Saved: 624.00 EUR", "Now: 864.00 EUR, at another hotel"))
-  planner.session.resize((80, 60))
+  planner.show_whole_pages()
   expect planner.press("").contains("1. Saved 624.00, now 864.00, at another hotel")
 }
 
@@ -417,8 +378,8 @@ test "a room that another hotel doesn't have isn't said to be no longer possible
   var at_miramar = Planner(), terms = alpenblick()
   _ = at_miramar.press("{add_family}s")
   terms.rooms[2].available = 0
-  var planner = start_on(terms)
-  planner.session.resize((80, 60))
+  var planner = start_on(json.encode(terms))
+  planner.show_whole_pages()
   expect planner.press("3").contains(
     each(
       "Now: 948.00 EUR, at another hotel",
@@ -455,10 +416,10 @@ const seven_for_six = Offer { name: "7 for 6", stay: 7, pay: 6 }
 // Saves Ann and Bob with the first offer as the only one, and shows Saved with the second.
 fn saved_after_moving(take terms: Contract, before: Offer, after: Offer) -> Text {
   terms.free_night_offers = [before]
-  var planner = start_on(terms)
+  var planner = start_on(json.encode(terms))
   _ = planner.press("aAnn\r41\raBob\r39\rs")
   terms.free_night_offers = [after]
-  Fs.files["hotel.json"] = json.encode(terms).into_bytes()
+  write_contract(json.encode(terms))
   _ = planner.press("r")
   planner.press("3")
 }
@@ -497,7 +458,7 @@ test "an offer that moves from Low and Mid to the season Low/Mid is listed as a 
 test "the list names each quote's hotel" {
   var at_miramar = Planner()
   _ = at_miramar.press("{add_family}s")
-  var planner = start_on(alpenblick())
+  var planner = start_on(json.encode(alpenblick()))
   lines = planner.press("aDee\r41\raEli\r39\rs3").lines().map(line => Text(line))
   expect lines[2] == "│ No. Saved (UTC) Hotel Party Arrival Nights Price │"
   expect lines[3].starts_with("│ 2 ")
@@ -510,7 +471,7 @@ test "the list keeps the focus as it grows and shrinks" {
   var planner = Planner()
   expect planner.press("{add_family}s3ss{down}").contains("Quote 2 under today's contract")
   expect planner.press("{end}xy").contains("Quote 2 under today's contract")
-  expect planner.press("\x1b[A").contains("Quote 3 under today's contract")
+  expect planner.press(up).contains("Quote 3 under today's contract")
 }
 
 // A quote whose cells are of any width, up to the largest price for the longest stay.
@@ -565,7 +526,7 @@ test "deleting asks first, and leaves a quote that another planner has saved mea
   expect planner.press(each("n", escape)).contains("Quote 2 under today's contract")
   _ = colleague.press("{add_family}s")
   expect planner.press("xy").contains("Deleted quote 2.")
-  expect Planner().app.archive.quotes.map(saved => saved.number) == [1, 3]
+  expect quotes_on_disk().map(saved => saved.number) == [1, 3]
   expect planner.press("{end}xyxy").contains("None yet.")
   expect planner.press("s").contains("Saved as quote 4.")
 }
@@ -578,21 +539,10 @@ test "deleting leaves another quote that has the same number in a replaced file"
   expect colleague.press("aZed\r50\rs").contains("Saved as quote 1.")
 
   screen = planner.press("xy")
-  expect Planner().app.archive.quotes == colleague.app.archive.quotes
+  expect quotes_on_disk() == colleague.app.archive.quotes
   expect screen.contains("Quote 1 has been changed or removed, so nothing was deleted.")
   expect screen.contains("Zed")
 }
-
-// Replaces a file with this version, or with nothing.
-fn restore(name: Str, version: List<u8>?) {
-  if version is some(contents) {
-    Fs.files[name] = copy contents
-  } else {
-    _ = Fs.files.swap_remove(name)
-  }
-}
-
-fn quotes_on_disk() -> List<SavedQuote> { Planner().app.archive.quotes }
 
 test "whatever is done to the file meanwhile, a planner removes only the quote that they chose" (
   seed: u64,
@@ -620,33 +570,6 @@ test "whatever is done to the file meanwhile, a planner removes only the quote t
   }
 }
 
-// Returns the screen once the pricer has done all that these keys ask of it. With `press` alone,
-// nothing gets priced.
-fn Planner.press_and_wait(edit self, keys: Str) -> Text {
-  _ = @press(keys)
-  _ = tasks.cancel_when(
-    () => pricer.progress_made.wait_until(forever, () => Pricer.next_job() is none),
-    pricer.work,
-  )
-  @press("")
-}
-
-fn price_some_arrivals(count: Int) {
-  for _ in 0..count {
-    job = Pricer.next_job() else return
-    Pricer.deliver(Day(job.inquiry, job.from))
-  }
-}
-
-// All of the Calendar's rows, with 2027 left off their dates.
-fn Planner.calendar_rows(edit self) -> List<Text> {
-  @session.resize((80, 100))
-  screen = @press("")
-  @session.resize((80, 24))
-  screen.lines()
-    .filter_map(line => (try line.strip_prefix("│ 2027-")).trim_suffix(" │").replace("2027-", ""))
-}
-
 test "the calendar prices every arrival, opens one on the form, and follows the nights" {
   var planner = Planner()
   summary = "208 of 214 arrivals priced, from 624.00 to 1,485.00"
@@ -670,7 +593,7 @@ test "the calendar prices every arrival, opens one on the form, and follows the 
 test "the calendar follows closed rooms and wishes" {
   var terms = Contract.sample()
   for edit room in terms.rooms[2..] { _ = room.rates.swap_remove("High") }
-  var planner = start_on(terms)
+  var planner = start_on(json.encode(terms))
   _ = planner.press_and_wait("{add_family}5")
   expect planner.calendar_rows().has("07-09 08-22 1,764.00 Single + Double")
   expect planner.press_and_wait("1wt{down}t\r5")
@@ -716,7 +639,7 @@ test "a stay that would end after the last date has no season, and can't go on t
       last_night: fixtures.date("9999-12-31"),
     },
   ]
-  var planner = start_on(terms)
+  var planner = start_on(json.encode(terms))
   expect planner.press_and_wait("{add_family}5").contains("9999-12-25 9999-12-31 no season")
   expect planner.press("{end}\r").contains("The form can't take a stay that ends after")
 }
@@ -724,7 +647,7 @@ test "a stay that would end after the last date has no season, and can't go on t
 test "an unfinished calendar shows how far it has got, and none of it outlasts its party" {
   set_time_limit(120s)
   var planner = Planner()
-  expect planner.press("{"a\r30\r".repeat(8)}5").contains("0 of 214 arrivals done")
+  expect planner.press("{add_adults(8)}5").contains("0 of 214 arrivals done")
   price_some_arrivals(3)
   expect planner.press("").contains("3 of 214 arrivals done")
   expect planner.calendar_rows() == ["04-01 04-03 2,304.00 Double + Double + Double + Double"]
@@ -737,7 +660,7 @@ test "an unfinished calendar shows how far it has got, and none of it outlasts i
   rows = planner.calendar_rows()
   with Pricer = pricer.Workbench.new() {
     var fresh = Planner()
-    _ = fresh.press_and_wait("{"a\r30\r".repeat(7)}5")
+    _ = fresh.press_and_wait("{add_adults(7)}5")
     expect rows == fresh.calendar_rows()
   }
 }
@@ -779,20 +702,6 @@ test "comparing shows the arrivals that went up, and both sides follow the party
   expect planner.calendar_rows().has("07-02 07-03 792.00 1,104.00 up 312.00")
   expect planner.press("c").contains("208 of 214 arrivals priced, from 576.00 to 1,104.00")
   expect Fs.files["quotes.json"] == saved_file
-}
-
-// Saves the family under the sample, makes these edits to it, and compares.
-fn compare_after(edits: [(Str, Str)]) -> Planner {
-  var planner = Planner()
-  _ = planner.press("{add_family}s")
-  for (part, replacement) in edits { amend_contract(part, replacement) }
-  _ = planner.press_and_wait("r3c")
-  planner
-}
-
-fn Planner.style_of(edit self, words: Str) -> tui.Style? {
-  frame = @session.render((edit provider) => with ui.View = edit provider { show(edit @app) })
-  frame.runs().flatten().last_where(run => run.text.contains(words))?.style
 }
 
 test "a comparison covers the arrivals of both contracts" {
@@ -850,22 +759,17 @@ test "the calendar's dates and amounts are whole at 80 columns, up to the larges
     rooms: [RoomType { name: "Single 山", available: 8, beds: 1, rates }],
   }
 
-  var planner = start_on(terms)
+  var planner = start_on(json.encode(terms))
   (was, half) = (money.format(rate * 16 * 1099), money.format(rate * 8 * 1099))
-  plain = planner.press_and_wait("{"a\r30\r".repeat(8)}{set_dates("2027-04-01", "1099")}s5")
+  plain = planner.press_and_wait("{add_adults(8)}{set_dates("2027-04-01", "1099")}s5")
   expect plain.contains("2027-04-01 2027-04-02 {was} Single 山 + ") and plain.contains("… │")
   expect plain.count(was) == 3
 
   terms.rooms[0].rates["All"].single_supplement = 0
-  Fs.files["hotel.json"] = json.encode(terms).into_bytes()
+  write_contract(json.encode(terms))
   compared = planner.press_and_wait("r3c")
   expect compared.contains("2027-04-01 2027-04-02 {was} {half} ")
   expect compared.contains(" down {half} │") and not compared.contains("…")
-}
-
-fn Planner.export(edit self) -> List<Text> {
-  expect @press("e").contains("Exported the calendar to calendar.csv.")
-  Fs.files["calendar.csv"].utf8_lossy().lines().map(line => Text(line))
 }
 
 // The hotel, party and wishes of an exported line.
@@ -954,18 +858,9 @@ test "an export that fails says so, and leaves the earlier one" {
 
 type Choices = List<u8> where it.size <= 40
 
-const add_ann_and_cy = "aAnn\r41\raCy\r11\r"
-
-// Starts on the sample with this as its last child discount, on a screen that shows whole pages.
-fn start_with(discount: Str) -> Planner {
-  Fs.files["hotel.json"] = sample_with(discount)
-  var planner = Planner()
-  planner.session.resize((80, 60))
-  planner
-}
-
 test "a child pays a fixed price, which the breakdown names and the contract shows" {
-  var planner = start_with(kids_rate)
+  var planner = start_on(sample_with(kids_rate))
+  planner.show_whole_pages()
   expect planner.press(add_family + set_dates("2027-07-17", "7")).contains(
     each(
       "1. Cheapest 1,428.00",
@@ -983,7 +878,8 @@ test "a child pays a fixed price, which the breakdown names and the contract sho
 }
 
 test "a percentage or a fixed price is chosen for each season" {
-  var planner = start_with(kids_rate)
+  var planner = start_on(sample_with(kids_rate))
+  planner.show_whole_pages()
   expect planner.press("{add_family}{set_dates("2027-07-05", "7")}2").contains(
     each(
       "1. Cheapest: 1,191.00",
@@ -997,23 +893,25 @@ test "a percentage or a fixed price is chosen for each season" {
 }
 
 test "the lower fare wins, and at equal fares the discount that's listed first" {
-  var planner = start_with(kids_rate.replace("40", `49.50, "seasons": ["High"]`))
+  var planner = start_on(sample_with(kids_rate.replace("40", `49.50, "seasons": ["High"]`)))
+  planner.show_whole_pages()
   last = planner.press("{add_family}{set_dates("2027-07-17", "7")}2")
   expect last.contains("Cheapest: 1,485.00") and last.contains("Cy (11): First child in High")
 
   var terms = Contract.parse(Fs.files["hotel.json"])
   terms.child_discounts.insert(0, terms.child_discounts.remove(6))
-  var at_top = start_on(terms)
+  var at_top = start_on(json.encode(terms))
   first = at_top.press("{add_family}{set_dates("2027-07-17", "7")}2")
   expect first.contains("Cheapest: 1,485.00") and first.contains("Cy (11): Kids rate in High")
 
-  Fs.files["hotel.json"] = sample_with(kids_rate.replace("40", `49.49, "seasons": ["High"]`))
+  write_contract(sample_with(kids_rate.replace("40", `49.49, "seasons": ["High"]`)))
   lower = planner.press("r")
   expect lower.contains("Cheapest: 1,484.94") and lower.contains("Cy (11): Kids rate in High")
 }
 
 test "a fixed price needs its paying adults in the child's room" {
-  var planner = start_with(kids_rate)
+  var planner = start_on(sample_with(kids_rate))
+  planner.show_whole_pages()
   expect planner.press(add_ann_and_cy + set_dates("2027-07-17", "7"))
     .contains(each("1. Cheapest 792.00", "Double: Ann, Cy (11) 792.00"))
   amend_contract(kids_rate, kids_rate.replace(`"paying_adults": 1`, `"paying_adults": 2`))
@@ -1025,7 +923,8 @@ test "a fixed price needs its paying adults in the child's room" {
 }
 
 test "a room gives up a fixed price for an offer only if that's cheaper" {
-  var planner = start_with(kids_rate)
+  var planner = start_on(sample_with(kids_rate))
+  planner.show_whole_pages()
   expect planner.press("{add_ann_and_cy}{set_dates("2027-06-05", "4")}2").contains(
     each(
       "Cheapest: 396.00",
@@ -1043,10 +942,11 @@ test "a room gives up a fixed price for an offer only if that's cheaper" {
 }
 
 test "a reload keeps the earlier contract if a fixed price is invalid" {
-  var planner = start_with(kids_rate)
+  var planner = start_on(sample_with(kids_rate))
+  planner.show_whole_pages()
   _ = planner.press(add_family + set_dates("2027-07-17", "7"))
   for (discount, complaint) in fixtures.invalid_kids_rates() {
-    Fs.files["hotel.json"] = sample_with(discount)
+    write_contract(sample_with(discount))
     screen = planner.press("r")
     expect screen.contains("Still using the earlier contract.") and screen.contains(complaint)
     expect screen.contains("1. Cheapest 1,428.00")
@@ -1054,9 +954,11 @@ test "a reload keeps the earlier contract if a fixed price is invalid" {
 }
 
 test "a raised fixed price shows on Saved and on the Calendar" {
-  var planner = start_with(kids_rate)
+  var planner = start_on(sample_with(kids_rate))
+  planner.show_whole_pages()
   _ = planner.press("{add_family}{set_dates("2027-07-17", "7")}s")
-  var next_run = start_with(kids_rate.replace("40", "45"))
+  var next_run = start_on(sample_with(kids_rate.replace("40", "45")))
+  next_run.show_whole_pages()
   saved = next_run.press("3")
   for line in [
     "Saved: 1,428.00 EUR",
