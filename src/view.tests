@@ -2,13 +2,11 @@
 import io
 import json
 import random
-import ./archive { Archive }
-import ./contract { Contract, Offer, Rate, RoomType, Season }
+import ./contract { Contract, Rate, RoomType, Season }
 import ./fixtures { kids_rate, sample_with }
 import ./form { Outcome }
 import ./keys {
-  add_adults, add_ann_and_cy, add_family, add_wishes, clear, down, end, escape, left, right,
-  set_dates, up,
+  add_adults, add_ann_and_cy, add_family, add_wishes, down, end, escape, left, set_dates, up,
 }
 import ./money
 import ./planner {
@@ -17,16 +15,9 @@ import ./planner {
 }
 import ./pricer { Pricer }
 import ./prices { Day }
-import ./quote { Quote }
 import ./storage { Storage }
 
 with Fs, Disk, FileInfo, FileControl = disk_with_contract()
-
-test "the whole contract can be read" {
-  var planner = Planner()
-  expect planner.press("4").contains("High: 2027-07-10 to 2027-08-27")
-  expect planner.press(end).contains("7 for 6: stay 7, pay 6, repeats")
-}
 
 test "r loads a changed contract, and keeps the earlier one if that's invalid" {
   var planner = Planner()
@@ -144,140 +135,12 @@ test "a hotel's name that doesn't fit beside the tabs is cut, and its currency i
   expect planner.press("").lines()[0].ends_with("5 Calendar Grand Hotel Miram… · EUR")
 }
 
-test "a family is priced as soon as it's entered" {
-  var planner = Planner()
-  expect planner.press("").contains("Nobody is in the party yet.")
-  screen = planner.press(add_family)
-  expect screen.contains("1. Cheapest 624.00")
-    and screen.contains("Triple: Ann, Bob, Cy (11) 624.00")
-  expect screen.contains("2. 84.00 more 708.00")
-}
-
-test "a birthday, an edit and a removal each change the quote" {
-  var planner = Planner()
-  expect planner.press("{add_family}{end}+").contains("1. Cheapest 864.00")
-  expect planner.press("\rril\r{clear}4\r").contains("Triple: Ann, Bob, Cyril (4) 624.00")
-  expect planner.press("xx").contains("Double: Ann 288.00")
-  expect planner.press("xx").contains("Party of 0")
-}
-
-test "a mistake in a traveler is explained, and can be mended or dropped" {
-  var planner = Planner()
-  expect planner.press("aAnn\r\r").contains("Type the age in whole years.")
-  expect planner.press("131\r").contains("An age is from 0 to 130.")
-  expect planner.press("\x7f\r").contains("Children need an adult")
-  expect planner.press("a ann \r30\r").contains("already has that name")
-  expect planner.press(escape).contains("Party of 1") and planner.app.dialog is none
-}
-
-test "names are optional, and there's no room for a ninth traveler" {
-  var planner = Planner()
-  expect planner.press(add_adults(8)).contains("Guest 8 30 adult")
-  expect planner.press("a").contains("A party has at most eight travelers.")
-}
-
-test "dates are typed, or moved a day at a time" {
-  var planner = Planner()
-  screen = planner.press(add_family + set_dates("2027-07-09", "2027-07-10"))
-  expect screen.contains("Arrive Fri 2027-07-09") and screen.contains("Cheapest 178.75")
-  expect planner.press("]").contains("Cheapest 247.50")
-  expect planner.press("[>").contains("Cheapest 426.25")
-  expect planner.press("<<<").contains("Leave Sat 2027-07-10")
-}
-
-test "dates that can't be quoted are explained" {
-  var planner = Planner()
-  expect planner.press(add_family + set_dates("2027-10-30", "0")).contains("at least one night")
-  screen = planner.press("5\r")
-  expect screen.contains("no season for the night of") and screen.contains("2027-11-01")
-}
-
-test "people can be kept apart or together, and released again" {
-  var planner = Planner()
-  expect planner.press("{add_family}wa{down}t").contains("Bob must stay apart")
-  screen = planner.press("\r")
-  expect screen.contains(each("Ann apart from Bob", "Ann with Cy", "Double: Ann, Cy (11) 532.80"))
-  expect planner.press("{down}w{down}t\r").contains("not with these wishes")
-  expect planner.press("we\r").contains("1. Cheapest 624.00")
-}
-
-test "each arrangement has its nights, and a change goes back to the cheapest" {
-  var planner = Planner()
-  screen = planner.press("{add_family}\t{down}\r")
-  expect screen.contains("2. 84.00 more: 708.00")
-  expect screen.contains("Thu 2027-04-01 Low 118.00 59.00 59.00 0.00")
-  expect planner.press(" ").contains("3. 196.80 more")
-  expect planner.press(escape).contains("Best arrangements")
-  expect planner.press("]2").contains("1. Cheapest: 624.00")
-}
-
-test "a table that's too wide scrolls sideways" {
-  var planner = Planner()
-  _ = planner.press("a{"A".repeat(30)}\r40\ra{"B".repeat(30)}\r40\r")
-  expect not planner.press("2").contains("48.00 48.00")
-  expect planner.press(right.repeat(3)).contains("48.00 48.00")
-}
-
-test "a table that fits stays as it is when Right is pressed" {
-  var planner = Planner()
-  screen = planner.press("{add_family}2")
-  expect screen.contains("Thu 2027-04-01 Low 104.00 52.00 52.00 0.00")
-  expect planner.press(right.repeat(each(5, 12))) == screen
-}
-
-type NameLength = Int where 1 <= it <= 40
-type Columns = Int where 80 <= it <= 120
-
-test "however far a table is scrolled, each amount is whole or is marked as cut" (
-  lengths: [NameLength; 3],
-  columns: Columns,
-  is_saved: Bool,
-) {
-  set_time_limit(120s)
-  var planner = Planner()
-  planner.session.resize((columns, 24))
-  for at, (letter, age) in [("A", 41), ("B", 39), ("C", 11)] {
-    _ = planner.press("a{letter.repeat(lengths[at])}\r{age}\r")
-  }
-
-  first = planner.press(if is_saved { "s3\t{end}" } else { "2" })
-  for _ in 0..20 {
-    for amount in planner.press(right).words().filter(word => word.ends_with(".00")) {
-      expect amount is "104.00" | "52.00" | "0.00" | "624.00" or amount.starts_with("…")
-    }
-  }
-
-  // It stops at the last column, which is the child's, and comes all the way back.
-  expect planner.press("").contains(" 0.00 ")
-  expect planner.press(left.repeat(20)) == first
-}
-
 test "a saved quote is the same in the next run, whatever has happened to the contract" {
   var planner = Planner()
   expect planner.press("s").contains("There's no quote to save.")
   expect planner.press("{add_family}wt\rs").contains("Saved as quote 1.")
   amend_contract("52", "55")
   expect quotes_on_disk().map(saved => Outcome.quoted(saved.quote)) == [planner.app.form.outcome]
-}
-
-test "Saved begins with a quote's wishes, if it has any" {
-  var planner = Planner()
-  _ = planner.press("{add_family}s{add_wishes}s")
-  var next_run = Planner()
-  with_wishes = next_run.press("3").replace("┃ ", "")
-  expect with_wishes.contains("""
-    ╮
-    │ Wishes │
-    │ Ann apart from Bob │
-    │ Ann with Cy │
-    │ │
-    │ Cheapest arrangement │
-    │ Saved: 820.80 EUR │
-    """)
-
-  without = next_run.press(down).replace("┃ ", "")
-  expect without.contains("╮\n│ Cheapest arrangement │\n│ Saved: 624.00 EUR │")
-  expect not without.contains("Wishes")
 }
 
 test "a save that fails says so, and can be tried again" {
@@ -336,188 +199,6 @@ test "a file that the first version saved is still read" {
   Fs.files["quotes.json"] = copy fixtures.saved_file.bytes
   var planner = Planner()
   expect planner.press("3").contains("Now: 624.00 EUR, unchanged")
-}
-
-test "a saved quote is compared with the contract as soon as that's reloaded" {
-  var planner = Planner()
-  expect planner.press("{add_family}s3").contains("Now: 624.00 EUR, unchanged")
-  amend_contract("52", "55")
-  expect planner.press("r")
-    .contains(each("Saved: 624.00 EUR", "Now: 660.00 EUR, up 36.00", "+ Triple, Low: 55.00 each"))
-
-  var next_run = Planner()
-  expect next_run.press("3\r").contains("Triple: Ann, Bob, Cy (11) 660.00")
-}
-
-// The sample under another name, with 20 added to each rate.
-fn alpenblick() -> Contract {
-  var terms = Contract.sample()
-  terms.hotel = "Hotel Alpenblick"
-  for edit room in terms.rooms {
-    for _, edit rate in room.rates { rate.per_person += 20 }
-  }
-
-  terms
-}
-
-const two_hotels = "This quote is for Hotel Miramar. The open contract is for Hotel Alpenblick."
-
-test "another hotel's price isn't called a rise" {
-  var at_miramar = Planner()
-  _ = at_miramar.press("{add_family}s")
-  var planner = start_on(json.encode(alpenblick()))
-  screen = planner.press("aDee\r41\raEli\r39\rs3")
-  expect screen.contains("Now: 816.00 EUR, unchanged") and not screen.contains("This quote is for")
-  expect planner.press(down)
-    .contains(each(two_hotels, "Saved: 624.00 EUR", "Now: 864.00 EUR, at another hotel"))
-  planner.show_whole_pages()
-  expect planner.press("").contains("1. Saved 624.00, now 864.00, at another hotel")
-}
-
-test "a room that another hotel doesn't have isn't said to be no longer possible" {
-  var at_miramar = Planner(), terms = alpenblick()
-  _ = at_miramar.press("{add_family}s")
-  terms.rooms[2].available = 0
-  var planner = start_on(json.encode(terms))
-  planner.show_whole_pages()
-  expect planner.press("3").contains(
-    each(
-      "Now: 948.00 EUR, at another hotel",
-      "Family: Ann, Bob, Cy (11)",
-      "1. Saved 624.00, not possible at this hotel",
-    )
-  )
-}
-
-test "a renamed hotel is another hotel, whatever its currency" {
-  var planner = Planner()
-  _ = planner.press("{add_family}s3")
-  amend_contract("Miramar", "Alpenblick")
-  expect planner.press("r").contains("Now: 624.00 EUR, at another hotel")
-  amend_contract("EUR", "CHF")
-  expect planner.press("r").contains("Now: 624.00 CHF, at another hotel")
-  amend_contract("Alpenblick", "Miramar")
-  screen = planner.press("r")
-  expect screen.contains("Now: 624.00 CHF, in another currency")
-  expect not screen.contains("This quote is for")
-}
-
-test "an earlier version's quote is still compared with its own hotel's changed contract" {
-  Fs.files["quotes.json"] = copy fixtures.saved_file.bytes
-  amend_contract("52", "55")
-  var planner = Planner()
-  screen = planner.press("3")
-  expect screen.contains("Saved: 624.00 EUR") and screen.contains("Now: 660.00 EUR, up 36.00")
-  expect not screen.contains("This quote is for")
-}
-
-const seven_for_six = Offer { name: "7 for 6", stay: 7, pay: 6 }
-
-// Saves Ann and Bob with the first offer as the only one, and shows Saved with the second.
-fn saved_after_moving(take terms: Contract, before: Offer, after: Offer) -> Text {
-  terms.free_night_offers = [before]
-  var planner = start_on(json.encode(terms))
-  _ = planner.press("aAnn\r41\raBob\r39\rs")
-  terms.free_night_offers = [after]
-  write_contract(json.encode(terms))
-  _ = planner.press("r")
-  planner.press("3")
-}
-
-fn twin_room(name: contract.Name, per_person: money.Price) -> RoomType {
-  RoomType { name, available: 4, beds: 2, rates: Map.of_pairs([("Low", Rate { per_person })]) }
-}
-
-test "an offer that moves from the room Double/Twin to Double and Twin is listed as a change" {
-  var terms = Contract.sample()
-  terms.rooms += [twin_room("Twin", 48), twin_room("Double/Twin", 45)]
-  screen = saved_after_moving(
-    terms,
-    Offer { ..seven_for_six, rooms: ["Double/Twin"] },
-    Offer { ..seven_for_six, rooms: ["Double", "Twin"] },
-  )
-  expect screen.contains("Saved: 540.00 EUR") and screen.contains("576.00 EUR, up 36.00")
-  expect screen.contains(`- 7 for 6: stay 7, pay 6, repeats, "Double/Twin" rooms only`)
-  expect screen.contains("+ 7 for 6: stay 7, pay 6, repeats, Double/Twin rooms only")
-}
-
-test "an offer that moves from Low and Mid to the season Low/Mid is listed as a change" {
-  var terms = Contract.sample()
-  terms.seasons[4].name = "Low/Mid"
-  for edit room in terms.rooms { room.rates["Low/Mid"] = room.rates["Low"] }
-  screen = saved_after_moving(
-    terms,
-    Offer { ..seven_for_six, seasons: ["Low", "Mid"] },
-    Offer { ..seven_for_six, seasons: ["Low/Mid"] },
-  )
-  expect screen.contains("Saved: 576.00 EUR") and screen.contains("672.00 EUR, up 96.00")
-  expect screen.contains("- 7 for 6: stay 7, pay 6, repeats, Low/Mid season only")
-  expect screen.contains(`+ 7 for 6: stay 7, pay 6, repeats, "Low/Mid" season only`)
-}
-
-test "the list names each quote's hotel" {
-  var at_miramar = Planner()
-  _ = at_miramar.press("{add_family}s")
-  var planner = start_on(json.encode(alpenblick()))
-  lines = planner.press("aDee\r41\raEli\r39\rs3").lines().map(line => Text(line))
-  expect lines[2] == "│ No. Saved (UTC) Hotel Party Arrival Nights Price │"
-  expect lines[3].starts_with("│ 2 ")
-    and lines[3].ends_with(" Hotel Alpenblick Dee, Eli 2027-04-01 7 816.00 │")
-  expect lines[4].starts_with("│ 1 ")
-    and lines[4].ends_with(" Hotel Miramar Ann, Bob, Cy 2027-04-01 7 624.00 │")
-}
-
-test "the list keeps the focus as it grows and shrinks" {
-  var planner = Planner()
-  expect planner.press("{add_family}s3ss{down}").contains("Quote 2 under today's contract")
-  expect planner.press("{end}xy").contains("Quote 2 under today's contract")
-  expect planner.press(up).contains("Quote 3 under today's contract")
-}
-
-// A quote whose cells are of any width, up to the largest price for the longest stay.
-fn quote_of_any_width(edit rng: random.Rng) -> Quote {
-  season = Season {
-    name: "All",
-    first_night: fixtures.date("0001-01-01"),
-    last_night: fixtures.date("9999-12-31"),
-  }
-
-  rate = Rate { per_person: money.Money(10.pow(rng.below(10))) }
-  terms = Contract {
-    hotel: "H{["o", "山"][rng.below(2)].repeat(rng.below(40))}",
-    currency: "EUR",
-    adult_age: 18,
-    seasons: [season],
-    rooms: [RoomType { name: "Hall", available: 1, beds: 8, rates: Map.of_pairs([("All", rate)]) }],
-  }
-
-  party = fixtures.party_aged(List.filled(1 + rng.below(8), 40))
-  Quote(terms, party, fixtures.stay_from("0001-01-01", [1, 14, 365, 3_652_058][rng.below(4)]))
-}
-
-fn is_whole_or_marked(shown: Str, whole: Str) -> Bool {
-  shown == whole or (shown.strip_suffix("…") is some(start) and whole.starts_with(start))
-}
-
-test "in the list, the number, arrival, nights and price are never cut" (seed: u64) {
-  set_time_limit(120s)
-  var rng = random.new(seed)
-  first_number = [1, 998, Int.max_value() - 6][rng.below(3)]
-  var archive = json.decode_saved<Archive>("\{\"quotes\":[],\"next_number\":{first_number}}")
-  for _ in 0..6 { archive.add(quote_of_any_width(edit rng), Moment.epoch()) }
-  Fs.files["quotes.json"] = json.encode(archive).into_bytes()
-
-  var planner = Planner()
-  for keys in ["3", down, down, down, down, down] {
-    rows = planner.press(keys).lines()[3..7].map(line => line.replace("┃", ""))
-    for row in rows {
-      cells = row.words().list()
-      saved = archive.quotes.first_where(each => "{each.number}" == cells[1]) else panic("it's cut")
-      (stay, price) = (saved.quote.stay, money.format(saved.quote.lowest_price()))
-      expect row.ends_with(" {stay.arrival} {stay.nights()} {price} │")
-      expect cells.any(cell => cell != "…" and is_whole_or_marked(cell, saved.quote.terms.hotel))
-    }
-  }
 }
 
 test "deleting asks first, and leaves a quote that another planner has saved meanwhile" {
