@@ -4,25 +4,26 @@ import csv
 import json
 import random
 import time { Date }
+import ./against_model/generators { SmallParty, amend, random_case }
 import ./archive { Archive }
 import ./audit
 import ./billing { Bill }
 import ./breakdown
 import ./calendar { Calendar }
 import ./comparison
-import ./contract { Age, ChildDiscount, Contract, Name, Names, Offer, Rate, RoomType, Season }
+import ./contract { ChildDiscount, Contract, Name, Names, Rate, RoomType, Season }
 import ./export
 import ./fares { Fare }
-import ./fixtures { date, finished_list, party_aged, report_lines }
+import ./fixtures { finished_list, party_aged, report_lines }
 import ./form { Outcome }
-import ./money { Money, Price }
+import ./money { Money }
 import ./party { Party, Traveler }
 import ./prices { Inquiry, PriceList }
 import ./quote { Arrangement, NoQuote, Quote }
 import ./report { Line, Report, Tone }
 import ./stay { Stay }
 
-data Case { terms: Contract, party: Party, stay: Stay }
+pub data Case { terms: Contract, party: Party, stay: Stay }
 
 // A type of room, and the positions of those who sleep in it.
 data Room { kind: Size, people: List<Size> }
@@ -48,7 +49,7 @@ fn Case.earned(self, room: Room, person: Size, season: Name) -> List<ChildDiscou
   })
 }
 
-fn fare_under(discount: ChildDiscount, rate: Rate) -> Fare {
+pub fn fare_under(discount: ChildDiscount, rate: Rate) -> Fare {
   cents = if discount.percent_off is some(off) {
     rate.per_person.units.mul_div(100 - off, 100, :half_up)
   } else {
@@ -277,173 +278,10 @@ fn check_against_model(case: Case) -> Outcome {
   :quoted(quoted)
 }
 
-// The drawn dates run over the end of a year.
-fn day(number: Int) -> Date {
-  date("2027-12-20").plus_days(number) else panic("it's a small number")
-}
-
-fn some_of(edit rng: random.Rng, names: [Name]) -> Names? {
-  if rng.below(2) == 0 { none } else { Names.of(names.filter(_ => rng.below(3) > 0)) }
-}
-
-fn random_room(edit rng: random.Rng, name: Name, seasons: [Name]) -> RoomType {
-  var rates = Map<Text, Rate>()
-  for season in seasons {
-    if rng.below(15) == 0 { continue }
-
-    // Round prices make ties likely, and odd ones need rounding.
-    cents = if rng.below(2) == 0 { 5000 * rng.below(3) } else { rng.below(15_000) }
-    rates[season] = Rate {
-      per_person: Money.units(cents),
-      single_supplement: Money(10 * rng.below(4)),
-    }
-  }
-
-  beds = 1 + rng.below(5)
-  RoomType {
-    name,
-    available: rng.below(5),
-    beds,
-    min_guests: if rng.below(3) == 0 { 1 + rng.below(beds) } else { 1 },
-    max_adults: if rng.below(3) == 0 { 1 + rng.below(3) } else { none },
-    rates,
-  }
-}
-
-// Seasons of one night or more, in any order. There may be gaps, and neighbors may share a name.
-fn random_seasons(edit rng: random.Rng) -> List<Season> {
-  names: List<Name> = ["Low", "Mid", "High", "Fair"]
-  longest = [2, 6, 12, 40][rng.below(4)]
-  has_gaps = rng.below(4) == 0
-  var seasons = List<Season>(), first = 0
-  while first < 30 {
-    last = first + rng.below(longest)
-    seasons.push(Season {
-      name: names[rng.below(4)],
-      first_night: day(first),
-      last_night: day(last),
-    })
-
-    first = last + 1 + (if has_gaps { rng.below(2) * rng.below(3) } else { 0 })
-  }
-
-  rng.shuffle(edit seasons)
-  seasons
-}
-
-// Round ones tie with round rates and percentages of them, and any may be above a room's rate.
-fn random_fixed_price(edit rng: random.Rng) -> Price {
-  Money.units(if rng.below(2) == 0 { 2500 * rng.below(5) } else { rng.below(12_000) })
-}
-
-// Half of the age ranges are wide, so that they overlap, and the rest are anywhere.
-fn random_discount(edit rng: random.Rng, name: Name, terms: Contract) -> ChildDiscount {
-  (one, other) = if rng.below(2) == 0 {
-    (rng.below(terms.adult_age / 3), terms.adult_age - 1 - rng.below(terms.adult_age / 2))
-  } else {
-    (rng.below(terms.adult_age), rng.below(terms.adult_age))
-  }
-
-  percent = if rng.below(2) == 0 { 25 * rng.below(5) } else { rng.below(101) }
-  is_fixed = rng.below(3) == 0
-  ChildDiscount {
-    name,
-    min_age: min(one, other),
-    max_age: max(one, other),
-    nth_child: if rng.below(2) == 0 { 1 + rng.below(3) } else { none },
-    percent_off: if is_fixed { none } else { percent },
-    fixed_price: if is_fixed { random_fixed_price(edit rng) } else { none },
-    paying_adults: [1, 1, 2, 2, 3][rng.below(5)],
-    seasons: some_of(edit rng, season_names(terms)),
-    rooms: some_of(edit rng, terms.rooms.map(room => room.name)),
-  }
-}
-
-fn random_offer(edit rng: random.Rng, name: Name, terms: Contract) -> Offer {
-  pay = 1 + rng.below(5)
-  Offer {
-    name,
-    stay: pay + 1 + rng.below(3),
-    pay,
-    repeats: rng.below(2) == 0,
-    with_child_discounts: rng.below(2) == 0,
-    seasons: some_of(edit rng, season_names(terms)),
-    rooms: some_of(edit rng, terms.rooms.map(room => room.name)),
-  }
-}
-
-fn season_names(terms: Contract) -> List<Name> {
-  Set.of(terms.seasons.map(each => each.name)).keys()
-}
-
-// Two discounts, or two offers, may have one name.
-fn draw_discounts_and_offers(edit rng: random.Rng, edit terms: Contract) {
-  terms.child_discounts =
-    List.filled_by(rng.below(7), _ => random_discount(edit rng, "Child {rng.below(4)}", terms))
-  terms.free_night_offers =
-    List.filled_by(rng.below(4), _ => random_offer(edit rng, "Offer {rng.below(3)}", terms))
-}
-
-fn random_contract(edit rng: random.Rng) -> Contract {
-  var terms = Contract {
-    hotel: "Random",
-    currency: "EUR",
-    adult_age: [6, 12, 16, 17, 18, 21][rng.below(6)],
-    seasons: random_seasons(edit rng),
-    rooms: [],
-  }
-
-  for name in ["A", "B", "C"] {
-    terms.rooms.push(random_room(edit rng, name, season_names(terms)))
-  }
-
-  draw_discounts_and_offers(edit rng, edit terms)
-
-  // Going through the reader shows that a planner could have written it.
-  Contract.parse(json.encode(terms))
-}
-
-// Ages lean toward twins, and toward either side of a limit in the contract.
-fn random_ages(edit rng: random.Rng, size: Int, terms: Contract) -> List<Age> {
-  limits = terms.child_discounts.flat_map(each => [Int(each.min_age), each.max_age + 1])
-    + [terms.adult_age]
-  var ages = List<Age>()
-  for _ in 0..size {
-    age = match rng.below(10) {
-      0..=4 => terms.adult_age + rng.below(2) * rng.below(70)
-      5 => rng.choice(ages) else 40
-      6 | 7 => max(limits[rng.below(limits.size)] - rng.below(2), 0)
-      else => rng.below(terms.adult_age)
-    }
-
-    ages.push(age)
-  }
-
-  ages
-}
-
-fn random_case(edit rng: random.Rng, size: Int) -> Case {
-  terms = random_contract(edit rng)
-  var party = party_aged(random_ages(edit rng, size, terms))
-  for _ in 0..rng.below(min(size, 3) + 1) {
-    (one, other) = (rng.below(size), rng.below(size))
-    if one != other {
-      party.set_wish(one, other, if rng.below(2) == 0 { :together } else { :apart })
-    }
-  }
-
-  // A few stays begin before the first season, or end after the last.
-  arrival = rng.below(18) - 1
-  stay = Stay { arrival: day(arrival), departure: day(arrival + 1 + rng.below(17)) }
-  Case { terms, party, stay }
-}
-
 fn check_drawn_case(seed: u64, size: Int) -> Outcome {
   var rng = random.new(seed)
   check_against_model(random_case(edit rng, size))
 }
-
-type SmallParty = Int where 0 <= it <= 6
 
 test "quotes match the model" (seed: u64, size: SmallParty) { _ = check_drawn_case(seed, size) }
 
@@ -524,23 +362,6 @@ test "the drawn cases reach each refusal and each kind of charge" {
   }
 
   expect counts.size == 8 and counts.all((_, count) => count >= 5)
-}
-
-// Changes one thing, as a hotel might between two versions of its contract.
-fn amend(edit rng: random.Rng, edit terms: Contract) {
-  at = rng.below(terms.rooms.size)
-  other = random_room(edit rng, terms.rooms[at].name, season_names(terms))
-  match rng.below(9) {
-    0 => terms.rooms[at].rates = other.rates
-    1 => terms.rooms[at].available = rng.below(3)
-    2 => terms.rooms[at] = RoomType { ..other, rates: terms.rooms[at].rates }
-    3 => terms.rooms[at].name = "New {terms.rooms[at].name}"
-    4 => rng.shuffle(edit terms.rooms)
-    5 => terms.seasons = random_seasons(edit rng)
-    6 => terms.adult_age += 1 + rng.below(3)
-    7 => if terms.rooms.size > 1 { _ = terms.rooms.remove(at) }
-    else => draw_discounts_and_offers(edit rng, edit terms)
-  }
 }
 
 // What's said of a price under the open contract, beside the one that was saved.
@@ -658,69 +479,6 @@ test "the drawn changes make arrangements dearer, cheaper and impossible" {
   for word in ["up", "down", "unchanged", "no longer"] {
     expect verdicts.count(verdict => verdict.contains(word)) >= 40
   }
-}
-
-// Changes a bill as a careful forger would, using only the contract's own rates, discounts and
-// offers.
-fn forge(edit rng: random.Rng, edit bill: Bill, terms: Contract, room: RoomType) {
-  at = rng.below(bill.charges.size)
-  match rng.below(4) {
-    0 => {
-      rate = room.rates[bill.charges[at].stretch.season]
-      edit fare = bill.charges[at].fares[rng.below(bill.guests.size)]
-      fare = Fare { price: rate.per_person }
-      if rng.below(4) > 0 and rng.choice(terms.child_discounts) is some(discount) {
-        fare = fare_under(discount, rate)
-      }
-    }
-    1 => {
-      to = rng.below(bill.charges.size)
-      if bill.charges[at].free_nights > 0 and bill.charges[to].paid_nights() > 0 {
-        bill.charges[at].free_nights -= 1
-        bill.charges[to].free_nights += 1
-      }
-    }
-    2 => {
-      bill.offer = none
-      for edit charge in bill.charges { charge.free_nights = 0 }
-    }
-    else => {
-      // Bills the room as if this were the only offer, and were for every room.
-      offer = rng.choice(terms.free_night_offers) else return
-      only = Contract { ..terms, free_night_offers: [Offer { ..offer, rooms: none }] }
-      bill = billing.bill_for(only, room, bill.charges.map(charge => charge.stretch), bill.guests)
-    }
-  }
-}
-
-// Returns how many forgeries it tried.
-fn check_forgeries(seed: u64, size: Int) -> Int {
-  var rng = random.new(seed), tried = 0
-  case = random_case(edit rng, size)
-  genuine = Quote(case.terms, case.party, case.stay) catch _ { return 0 }
-  for _ in 0..20 {
-    var forged = copy genuine
-    edit bookings = forged.arrangements[rng.below(genuine.arrangements.size)].bookings
-    edit booking = bookings[rng.below(bookings.size)]
-    forge(edit rng, edit booking.bill, case.terms, case.terms.rooms[booking.room_type])
-    if forged == genuine { continue }
-
-    // The order of the prices mustn't be what gives it away.
-    forged.arrangements.sort_by(each => each.total())
-    expect audit.flaw_in(forged) == :prices
-    tried += 1
-  }
-
-  tried
-}
-
-test "a saved quote is refused if any one of its bills is forged" (seed: u64, size: SmallParty) {
-  _ = check_forgeries(seed, size)
-}
-
-test "the drawn forgeries often change a bill" {
-  set_time_limit(120s)
-  expect List.filled_by(300, seed => check_forgeries(u64(seed), 1 + seed % 6)).sum() >= 900
 }
 
 // What the Calendar should have for an arrival: a price in cents and rooms, or a reason.
