@@ -1,32 +1,26 @@
 // Compares quotes with a slow model that lists every way of sharing rooms and prices each night by
 // itself. It's written from the rules in README.md, and shares only types with the program.
 import csv
-import json
 import random
 import time { Date }
-import ./against_model/generators { SmallParty, amend, random_case }
-import ./archive { Archive }
-import ./audit
+import ./against_model/generators { amend, random_case }
 import ./billing { Bill }
-import ./breakdown
 import ./calendar { Calendar }
-import ./comparison
-import ./contract { ChildDiscount, Contract, Name, Names, Rate, RoomType, Season }
+import ./contract { ChildDiscount, Contract, Name, Names, Rate, Season }
 import ./export
 import ./fares { Fare }
-import ./fixtures { finished_list, party_aged, report_lines }
-import ./form { Outcome }
+import ./fixtures { finished_list, party_aged }
 import ./money { Money }
 import ./party { Party, Traveler }
 import ./prices { Inquiry, PriceList }
 import ./quote { Arrangement, NoQuote, Quote }
-import ./report { Line, Report, Tone }
+import ./report { Tone }
 import ./stay { Stay }
 
 pub data Case { terms: Contract, party: Party, stay: Stay }
 
 // A type of room, and the positions of those who sleep in it.
-data Room { kind: Size, people: List<Size> }
+pub data Room { kind: Size, people: List<Size> }
 
 fn allows(limit: Names?, name: Name) -> Bool { (limit else [name]).has(name) }
 
@@ -59,7 +53,7 @@ pub fn fare_under(discount: ChildDiscount, rate: Rate) -> Fare {
   Fare { price: Money.units(cents else panic("it has a price")), discount: discount.name }
 }
 
-fn Case.fare(self, room: Room, person: Size, season: Name, with_discounts: Bool) -> Fare {
+pub fn Case.fare(self, room: Room, person: Size, season: Name, with_discounts: Bool) -> Fare {
   rate = @terms.rooms[room.kind].rates[season]
   earned: List<ChildDiscount> = if with_discounts { @earned(room, person, season) } else { [] }
   var percentage: Int? = none, largest = -1
@@ -81,7 +75,7 @@ fn Case.fare(self, room: Room, person: Size, season: Name, with_discounts: Bool)
   fare
 }
 
-fn Case.night_dates(self) -> List<Date> {
+pub fn Case.night_dates(self) -> List<Date> {
   @stay.arrival.through(@stay.departure).filter(night => night != @stay.departure)
 }
 
@@ -90,7 +84,7 @@ fn Case.season_on(self, night: Date) -> Name? {
 }
 
 // Each night's season and price in cents, or none if the room is ever closed.
-fn Case.nights(self, room: Room, with_discounts: Bool) -> List<(Name, Int)>? {
+pub fn Case.nights(self, room: Room, with_discounts: Bool) -> List<(Name, Int)>? {
   var nights = List<(Name, Int)>()
   for night in @night_dates() {
     season = try @season_on(night)
@@ -104,7 +98,7 @@ fn Case.nights(self, room: Room, with_discounts: Bool) -> List<(Name, Int)>? {
 }
 
 // The room's price in cents, or none if these people may not have it.
-fn Case.price(self, room: Room) -> Int? {
+pub fn Case.price(self, room: Room) -> Int? {
   kind = @terms.rooms[room.kind]
   if not (kind.min_guests <= room.people.size <= kind.beds) or @adults(room) == 0 { return none }
   if kind.max_adults is some(most) and @adults(room) > most { return none }
@@ -164,14 +158,14 @@ fn Case.list_from(self, person: Size, edit rooms: List<Room>, edit listing: List
 }
 
 // Each different arrangement's price in cents and number of rooms, with the best first.
-fn Case.ranking(self) -> List<(Int, Int)> {
+pub fn Case.ranking(self) -> List<(Int, Int)> {
   var listing = Listing {}, no_rooms = List<Room>()
   @list_from(0, edit no_rooms, edit listing)
   listing.totals.map((shape, total) => (total, Int(shape.size))).sorted()
 }
 
 // What the planner should be told, given that there's no arrangement.
-fn Case.refusal(self) -> NoQuote {
+pub fn Case.refusal(self) -> NoQuote {
   if @party.travelers.is_empty() { return :nobody }
   if @night_dates().first_where(night => @season_on(night) is none) is some(night) {
     return :no_season(night)
@@ -182,18 +176,18 @@ fn Case.refusal(self) -> NoQuote {
   if easygoing.ranking().is_empty() { :no_rooms } else { :wishes_unmet }
 }
 
-fn Case.people(self) -> List<Size> {
+pub fn Case.people(self) -> List<Size> {
   List.filled_by(@party.travelers.size, person => Size(person))
 }
 
 // Goes by the names on the bill, as a planner would.
-fn Case.room_of(self, bill: Bill) -> Room? {
+pub fn Case.room_of(self, bill: Bill) -> Room? {
   kind = try @terms.rooms.find_where(each => each.name == bill.room)
   Room { kind, people: @people().filter(person => bill.guests.has(@party.travelers[person])) }
 }
 
 // What the same people pay for the same rooms in cents, or none if they can't have them.
-fn Case.price_of(self, arrangement: Arrangement) -> Int? {
+pub fn Case.price_of(self, arrangement: Arrangement) -> Int? {
   var total = 0, left = @terms.rooms.map(room => Int(room.available))
   for booking in arrangement.bookings {
     room = try @room_of(booking.bill)
@@ -204,168 +198,10 @@ fn Case.price_of(self, arrangement: Arrangement) -> Int? {
   if left.all(count => count >= 0) { total } else { none }
 }
 
-fn shown(cents: Int) -> Text { Money.units(cents).text().with_commas() }
-
-// Each room's table has each night once, in its season. A night is free or at the model's price,
-// and together they come to the model's total.
-fn Case.check_breakdown(self, arrangement: Arrangement) {
-  var report = Report.new()
-  breakdown.add_breakdown(edit report, arrangement, @terms)
-  rows = report_lines(report)
-    .map(line => line.words().map(word => Text(word)))
-    .filter(cells => cells.size > 1 and Date.parse(cells[1]) is not none)
-  dates = @night_dates()
-  expect rows.size == dates.size * arrangement.bookings.size
-  for number, booking in arrangement.bookings {
-    room = @room_of(booking.bill) else panic("no such room")
-    with_discounts =
-      booking.bill.charges.any(charge => charge.fares.any(fare => fare.discount is not none))
-    var total = 0
-    for at, (season, cents) in @nights(room, with_discounts) else panic("the room is closed") {
-      cells = rows[number * dates.size + at]
-      expect cells[1] == "{dates[at]}" and cells[2] == season
-      if cells[3] == "free" { continue }
-      expect cells[3] == shown(cents)
-      total += cents
-    }
-
-    expect @price(room) == total
-  }
-}
-
-// Each guest has the model's price, by the model's discount. Only an offer takes discounts away.
-fn Case.check_fares(self, room: Room, bill: Bill) {
-  with_discounts = bill.offer is none
-    or bill.charges.any(charge => charge.fares.any(fare => fare.discount is not none))
-  for charge in bill.charges {
-    expect charge.fares
-      == room.people.map(person => @fare(room, person, charge.stretch.season, with_discounts))
-  }
-}
-
-fn check_against_model(case: Case) -> Outcome {
-  ranking = case.ranking()
-  quoted = Quote(case.terms, case.party, case.stay) catch reason {
-    expect ranking.is_empty() or case.party.travelers.is_empty()
-    expect reason == case.refusal()
-    return :refused(reason)
-  }
-
-  expect quoted.arrangements.map(each => (each.total().units, Int(each.bookings.size)))
-    == ranking.first_items(5)
-  for arrangement in quoted.arrangements {
-    var sleepers = List<Size>()
-    for booking in arrangement.bookings {
-      room = case.room_of(booking.bill) else panic("no such room")
-      expect case.price(room) == booking.bill.total().units
-      case.check_fares(room, booking.bill)
-      expect arrangement.bookings.count(each => each.bill.room == booking.bill.room)
-        <= case.terms.rooms[room.kind].available
-      sleepers += room.people
-    }
-
-    expect sleepers.sorted() == case.people()
-    expect comparison.reprice(quoted, arrangement, case.terms) == arrangement.total()
-  }
-
-  case.check_breakdown(quoted.arrangements[0])
-
-  // Whatever is quoted can be saved and read back.
-  var archive = Archive.new()
-  archive.add(quoted, Moment.epoch())
-  read_back = json.decode_saved<Archive>(json.encode(archive)).quotes[0].quote
-  expect read_back == quoted and audit.flaw_in(read_back) is none
-  :quoted(quoted)
-}
-
-fn check_drawn_case(seed: u64, size: Int) -> Outcome {
-  var rng = random.new(seed)
-  check_against_model(random_case(edit rng, size))
-}
-
-test "quotes match the model" (seed: u64, size: SmallParty) { _ = check_drawn_case(seed, size) }
-
-test "quotes for seven and eight match the model, and most have an answer" {
-  set_time_limit(120s)
-  var quoted = 0
-  for seed in 0..100 {
-    if check_drawn_case(u64(seed), 7 + seed % 2) is :quoted(_) { quoted += 1 }
-  }
-
-  expect quoted > 50
-}
-
-// Several children seldom share one of the drawn rooms, and that's where their places matter.
-test "eight in one room match the model" (seed: u64) {
-  var rng = random.new(seed)
-  var case = random_case(edit rng, 8)
-  case.party = case.party.without_wishes()
-  case.terms.rooms = [
-    RoomType { name: "A", available: 1, beds: 8, rates: case.terms.rooms[0].rates },
-  ]
-  _ = check_against_model(case)
-}
-
-// Here a child earns every discount. The amounts are so small that many fares are equal, even those
-// of different percentages.
-test "a child's choice among many discounts matches the model" (seed: u64) {
-  var rng = random.new(seed), terms = Contract.sample()
-  terms.rooms = [RoomType { ..terms.rooms[1], available: 1 }]
-  terms.rooms[0].rates["High"].per_person = Money.units(rng.below(5))
-  terms.child_discounts = List.filled_by(rng.below(7), number => {
-    is_fixed = rng.below(2) == 0
-    ChildDiscount {
-      name: "Child {number}",
-      max_age: 11,
-      percent_off: if is_fixed { none } else { 10 * rng.below(11) },
-      fixed_price: if is_fixed { Money.units(rng.below(5)) } else { none },
-      paying_adults: 1,
-    }
-  })
-
-  case = Case { terms, party: party_aged([40, 8]), stay: fixtures.stay_from("2027-07-17", 1) }
-  expect check_against_model(case) is :quoted(_)
-}
-
-// The rules that came into play.
-fn features(outcome: Outcome) -> List<Str> {
-  match outcome {
-    :refused(:nobody) => ["nobody"]
-    :refused(:no_adult) => ["no adult"]
-    :refused(:no_season(_)) => ["no season"]
-    :refused(:wishes_unmet) => ["wishes unmet"]
-    :refused(:no_rooms) => ["no rooms"]
-    :quoted(quoted) => {
-      var found = List<Str>()
-      for booking in quoted.arrangements[0].bookings {
-        charges = booking.bill.charges
-        if charges.any(each => each.supplement > 0) { found.push("supplement") }
-        if charges.any(each => each.fares.count(fare => fare.discount is not none) > 1) {
-          found.push("two discounts")
-        }
-
-        if charges.count(each => each.free_nights > 0) > 1 {
-          found.push("free nights in two seasons")
-        }
-      }
-
-      found
-    }
-  }
-}
-
-test "the drawn cases reach each refusal and each kind of charge" {
-  set_time_limit(120s)
-  var counts = Map<Text, Int>()
-  for seed in 0..500 {
-    for feature in features(check_drawn_case(u64(seed), seed % 6)) { counts.increment(feature) }
-  }
-
-  expect counts.size == 8 and counts.all((_, count) => count >= 5)
-}
+pub fn shown(cents: Int) -> Text { Money.units(cents).text().with_commas() }
 
 // What's said of a price under the open contract, beside the one that was saved.
-fn Case.movement(self, saved: Contract, before: Int, after: Int) -> (Text, Tone) {
+pub fn Case.movement(self, saved: Contract, before: Int, after: Int) -> (Text, Tone) {
   if saved.hotel != @terms.hotel { return ("at another hotel", :plain) }
   if saved.currency != @terms.currency { return ("in another currency", :plain) }
   if after == before { return ("unchanged", :plain) }
@@ -374,111 +210,11 @@ fn Case.movement(self, saved: Contract, before: Int, after: Int) -> (Text, Tone)
 }
 
 // The wishes in the form's words and order.
-fn Case.wishes(self) -> List<Text> {
+pub fn Case.wishes(self) -> List<Text> {
   @party.wishes.map(wish => {
     relation = if wish.sharing is :together { "with" } else { "apart from" }
     "{@party.travelers[wish.first].name} {relation} {@party.travelers[wish.second].name}"
   })
-}
-
-// Names that are only nearly those of a drawn contract count as others.
-const other_hotels: List<Name> = ["Elsewhere", "random", "Random ", "Random Inn"]
-const other_currencies: List<Name> = ["CHF", "eur"]
-
-// Returns what the Saved page says of each arrangement.
-fn check_comparison(
-  seed: u64,
-  size: Int,
-  is_same_hotel: Bool,
-  is_same_currency: Bool,
-) -> List<Text> {
-  var rng = random.new(seed)
-  var case = random_case(edit rng, size)
-  saved = Quote(case.terms, case.party, case.stay) catch _ { return [] }
-  for _ in 0..=rng.below(3) { amend(edit rng, edit case.terms) }
-  if not is_same_hotel {
-    case.terms.hotel = other_hotels[rng.below(other_hotels.size)]
-  }
-
-  if not is_same_currency {
-    case.terms.currency = other_currencies[rng.below(other_currencies.size)]
-  }
-
-  report = comparison.compare(saved, case.terms)
-  lines = List.filled_by(report.line_count(), at => report.line(at))
-
-  // Before any price, the page says what the list of quotes doesn't: another hotel, and each wish.
-  var opening = List<Text>()
-  if not is_same_hotel {
-    opening += ["This quote is for Random. The open contract is for {case.terms.hotel}.", ""]
-  }
-
-  if case.party.wishes.size > 0 { opening += ["Wishes"] + case.wishes() + [""] }
-  opening.push("Cheapest arrangement")
-  expect report_lines(report)[..opening.size] == opening
-
-  // Nothing anywhere on the page speaks of a change between prices that can't be compared.
-  if not (is_same_hotel and is_same_currency) {
-    expect not lines.any(line => line.text.words().any(word => word is "up" | "down" | "unchanged"))
-  }
-
-  expect lines.any(line => line.text == "Saved: {shown(saved.lowest_price().units)} EUR")
-  if case.ranking().first() is some((lowest, _)) {
-    (words, tone) = case.movement(saved.terms, saved.lowest_price().units, lowest)
-    expect lines.has(Line { text: "Now:   {shown(lowest)} {case.terms.currency}, {words}", tone })
-  } else {
-    expect lines.any(line => line.text.starts_with("Now: no quote."))
-  }
-
-  var verdicts = List<Text>()
-  for at, arrangement in saved.arrangements {
-    (was, now) = (arrangement.total().units, case.price_of(arrangement))
-    expect comparison.reprice(saved, arrangement, case.terms)?.units == now
-    (verdict, tone) = if now is some(price) {
-      (words, color) = case.movement(saved.terms, was, price)
-      ("now {shown(price)}, {words}", color)
-    } else {
-      (if is_same_hotel { "no longer possible" } else { "not possible at this hotel" }, Tone.bad)
-    }
-
-    expect lines.has(Line { text: "{at + 1}. Saved {shown(was)}, {verdict}", tone })
-    verdicts.push(verdict)
-  }
-
-  verdicts
-}
-
-test "a saved quote is priced under a changed contract as the model prices it" (
-  seed: u64,
-  size: SmallParty,
-) {
-  _ = check_comparison(seed, size, is_same_hotel: true, is_same_currency: true)
-}
-
-test "a price at another hotel or in another currency is shown, but never as a change" (
-  seed: u64,
-  size: SmallParty,
-) {
-  (is_same_hotel, is_same_currency) = each((false, true), (true, false), (false, false))
-  _ = check_comparison(seed, size, is_same_hotel, is_same_currency)
-}
-
-test "the drawn changes make arrangements dearer, cheaper and impossible" {
-  set_time_limit(120s)
-  verdicts = List
-    .filled_by(
-      400,
-      seed => check_comparison(
-        u64(seed),
-        1 + seed % 6,
-        is_same_hotel: true,
-        is_same_currency: true,
-      ),
-    )
-    .flat_map(each => each)
-  for word in ["up", "down", "unchanged", "no longer"] {
-    expect verdicts.count(verdict => verdict.contains(word)) >= 40
-  }
 }
 
 // What the Calendar should have for an arrival: a price in cents and rooms, or a reason.
