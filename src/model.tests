@@ -1,19 +1,15 @@
-// Compares quotes with a slow model that lists every way of sharing rooms and prices each night by
-// itself. It's written from the rules in README.md, and shares only types with the program.
-import csv
-import random
+// A slow model of the rules, which lists every way of sharing rooms and prices each night by
+// itself. It also says what Saved, the Calendar and an export should make of those prices. It's
+// written from README.md, and shares only types with the program. The tests that use it are in
+// against_model/.
 import time { Date }
-import ./against_model/generators { amend, random_case }
 import ./billing { Bill }
-import ./calendar { Calendar }
 import ./contract { ChildDiscount, Contract, Name, Names, Rate, Season }
-import ./export
 import ./fares { Fare }
-import ./fixtures { finished_list, party_aged }
+import ./fixtures { party_aged }
 import ./money { Money }
-import ./party { Party, Traveler }
-import ./prices { Inquiry, PriceList }
-import ./quote { Arrangement, NoQuote, Quote }
+import ./party { Party }
+import ./quote { Arrangement, NoQuote }
 import ./report { Tone }
 import ./stay { Stay }
 
@@ -24,7 +20,7 @@ pub data Room { kind: Size, people: List<Size> }
 
 fn allows(limit: Names?, name: Name) -> Bool { (limit else [name]).has(name) }
 
-fn Case.age(self, person: Size) -> Int { @party.travelers[person].age }
+pub fn Case.age(self, person: Size) -> Int { @party.travelers[person].age }
 
 fn Case.adults(self, room: Room) -> Int {
   room.people.count(person => @age(person) >= @terms.adult_age)
@@ -218,94 +214,13 @@ pub fn Case.wishes(self) -> List<Text> {
 }
 
 // What the Calendar should have for an arrival: a price in cents and rooms, or a reason.
-data Expected { cents: Int? = none, rooms: Text = "", reason: Text = "" }
+pub data Expected { cents: Int? = none, rooms: Text = "", reason: Text = "" }
 
-fn Expected.cell(self) -> Text {
+pub fn Expected.cell(self) -> Text {
   if @cents is some(cents) { shown(cents) } else { @reason }
 }
 
-fn Case.expected_on(self, arrival: Date) -> Expected {
-  moved = Case { ..self, stay: fixtures.stay_from("{arrival}", @night_dates().size) }
-  if moved.ranking().first() is some((cents, _)) {
-    // Different rooms can tie on price, so only the form can say which come first.
-    booked = Quote(@terms, @party, moved.stay).arrangements[0].bookings.map(each => each.bill.room)
-    rooms = @terms.rooms.flat_map(room => booked.filter(name => name == room.name))
-    return Expected { cents, rooms: rooms.join(" + ") }
-  }
-
-  Expected {
-    reason: match moved.refusal() {
-      :no_season(_) => "no season"
-      :no_adult => "no adult"
-      :wishes_unmet => "wishes unmet"
-      :no_rooms => "no rooms"
-      :nobody => panic("there's no calendar for nobody")
-    },
-  }
-}
-
-fn arrivals_of(seasons: [Season]) -> List<Date> {
-  ends = seasons.flat_map(each => [each.first_night, each.last_night]).sorted()
-  ends[0].through(ends[ends.size - 1])
-}
-
-fn Case.price_list(self) -> PriceList {
-  finished_list(Inquiry { terms: @terms, party: @party, nights: @stay.nights() })
-}
-
-fn exported(cents: Int?) -> Text { shown(cents else return "").replace(",", "") }
-
-fn Case.exported_line(self, arrival: Date, now: Expected) -> List<Text> {
-  [
-    "{arrival}",
-    "{@night_dates().size}",
-    exported(now.cents),
-    @terms.currency,
-    now.rooms,
-    now.reason,
-  ]
-}
-
-// What someone who has only one exported line needs, to tell whose price it is and where.
-fn Case.exported_context(self) -> List<Text> {
-  people = @people().map(person => "{@party.travelers[person].name} {@age(person)}")
-  [@terms.hotel, people.join(" + "), @wishes().join(" + ")]
-}
-
-type CalendarParty = Int where 1 <= it <= 4
-
-test "a calendar's rows, summary and export match the model" (seed: u64, size: CalendarParty) {
-  set_time_limit(120s)
-  var rng = random.new(seed)
-  var case = random_case(edit rng, size)
-  names: List<Name> = ["EUR", "a,b", `"a"`, "a\nb", "a\r\nb", "=€ "]
-  case.terms.currency = names[rng.below(6)]
-  case.terms.hotel = names[rng.below(6)]
-  case.party.change(0, Traveler { name: names[rng.below(6)], age: case.age(0) })
-  arrivals = arrivals_of(case.terms.seasons)
-  expected = arrivals.map(arrival => case.expected_on(arrival))
-
-  priced = Calendar(calendar.span_for(case.party, case.terms, none), case.price_list(), none)
-  rows = priced.rows()
-  expect rows.flat_map(row => row.span.first.through(row.span.last)) == arrivals
-  expect rows.map(row => (row.span.arrivals(), row.cells.now.describe(), row.cells.rooms))
-    == expected.chunks_by(each => each).map(run => (Int(run.size), run[0].cell(), run[0].rooms))
-
-  cents = expected.filter_map(each => each.cents).sorted()
-  range = if cents.is_empty() {
-    ""
-  } else {
-    ", from {shown(cents[0])} to {shown(cents[cents.size - 1])}"
-  }
-
-  expect priced.summary() == "{cents.size} of {arrivals.size} arrivals priced{range}"
-  expect csv.rows(export.to_csv(priced), ',')[1..] == List.filled_by(
-    arrivals.size,
-    at => case.exported_line(arrivals[at], expected[at]) + case.exported_context(),
-  )
-}
-
-fn Case.verdict(self, saved: Contract, was: Expected, now: Expected) -> (Text, Tone) {
+pub fn Case.verdict(self, saved: Contract, was: Expected, now: Expected) -> (Text, Tone) {
   is_same_hotel = saved.hotel == @terms.hotel
   match (was.cents, now.cents) {
     (none, none) => ("", :plain)
@@ -320,88 +235,26 @@ fn Case.verdict(self, saved: Contract, was: Expected, now: Expected) -> (Text, T
   }
 }
 
-// Returns what's said of each arrival.
-fn check_compared_calendar(seed: u64, size: Int, hotel: Name, currency: Name) -> List<Text> {
-  var rng = random.new(seed)
-  saved = random_case(edit rng, size)
-  var case = Case { ..saved, terms: Contract { ..saved.terms, hotel, currency } }
-  for _ in 0..=rng.below(3) { amend(edit rng, edit case.terms) }
-
-  // The seasons may move so far that the two contracts have no night in common.
-  shift = [0, 0, 0, -3, 2, 90][rng.below(6)]
-  for edit season in case.terms.seasons {
-    season = Season {
-      name: season.name,
-      first_night: Date.from_day_number(season.first_night.day_number() + shift),
-      last_night: Date.from_day_number(season.last_night.day_number() + shift),
-    }
-  }
-
-  arrivals = arrivals_of(saved.terms.seasons + case.terms.seasons)
-  sides = arrivals.map(arrival => (saved.expected_on(arrival), case.expected_on(arrival)))
-  expected =
-    sides.map(((was, now)) => (was.cell(), now.cell(), case.verdict(saved.terms, was, now)))
-
-  (now_list, was_list) = (case.price_list(), saved.price_list())
-  compared = Calendar(calendar.span_for(case.party, case.terms, saved.terms), now_list, was_list)
-  rows = compared.rows()
-  runs = expected.chunks_by(each => (each.0, each.1)).map(run => (Int(run.size), run[0]))
-  expect rows.flat_map(row => row.span.first.through(row.span.last)) == arrivals
-  expect rows.size == runs.size
-  for at, (count, (was, now, verdict)) in runs {
-    cells = rows[at].cells
-    expect rows[at].span.arrivals() == count and cells.was?.describe() == was
-    expect cells.now.describe() == now and (cells.change?.describe() else ("", :plain)) == verdict
-  }
-
-  verdicts = expected.map(((_, _, (words, _))) => words)
-  lines = csv.rows(export.to_csv(compared), ',')
-  expect lines.size == arrivals.size + 1
-  for at, (was, now) in sides {
-    is_comparable = verdicts[at].cut(' ').0 is "up" | "down" | "unchanged"
-    change: Int? = if is_comparable and (was.cents, now.cents) is (some(before), some(after)) {
-      after - before
-    } else {
-      none
-    }
-
-    expect lines[at + 1]
-      == case.exported_line(arrivals[at], now)
-        + [exported(was.cents), "EUR", exported(change)]
-        + case.exported_context()
-        + [saved.terms.hotel]
-  }
-
-  counts = ["up", "down", "unchanged", "newly possible", "no longer possible"].map(
-    words => "{verdicts.count(verdict => verdict.starts_with(words))} {words}"
-  )
-  expect compared.summary()
-    == if hotel == "Random" and currency == "EUR" {
-      counts.join(", ")
-    } else {
-      "Was: Random, in EUR. Now: {hotel}, in {currency}."
-    }
-
-  verdicts
+pub fn arrivals_of(seasons: [Season]) -> List<Date> {
+  ends = seasons.flat_map(each => [each.first_night, each.last_night]).sorted()
+  ends[0].through(ends[ends.size - 1])
 }
 
-test "a compared calendar matches the model, whatever the hotel and currency" (
-  seed: u64,
-  size: CalendarParty,
-  is_same_hotel: Bool,
-  is_same_currency: Bool,
-) {
-  set_time_limit(120s)
-  hotel: Name = if is_same_hotel { "Random" } else { "random" }
-  _ = check_compared_calendar(seed, size, hotel, if is_same_currency { "EUR" } else { "CHF" })
+pub fn exported(cents: Int?) -> Text { shown(cents else return "").replace(",", "") }
+
+pub fn Case.exported_line(self, arrival: Date, now: Expected) -> List<Text> {
+  [
+    "{arrival}",
+    "{@night_dates().size}",
+    exported(now.cents),
+    @terms.currency,
+    now.rooms,
+    now.reason,
+  ]
 }
 
-test "the drawn changes move arrivals in every way" {
-  set_time_limit(120s)
-  verdicts = List
-    .filled_by(100, seed => check_compared_calendar(u64(seed), 1 + seed % 4, "Random", "EUR"))
-    .flatten()
-  for words in ["up", "down", "unchanged", "newly possible", "no longer possible"] {
-    expect verdicts.count(verdict => verdict.starts_with(words)) >= 40
-  }
+// What someone who has only one exported line needs, to tell whose price it is and where.
+pub fn Case.exported_context(self) -> List<Text> {
+  people = @people().map(person => "{@party.travelers[person].name} {@age(person)}")
+  [@terms.hotel, people.join(" + "), @wishes().join(" + ")]
 }

@@ -10,7 +10,6 @@ import ./generators { SmallParty, amend, random_case }
 
 // Names that are only nearly those of a drawn contract count as others.
 const other_hotels: List<Name> = ["Elsewhere", "random", "Random ", "Random Inn"]
-
 const other_currencies: List<Name> = ["CHF", "eur"]
 
 // Returns what the Saved page says of each arrangement.
