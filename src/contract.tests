@@ -1,8 +1,8 @@
 import ./fixtures { kids_rate, sample_with }
 
-// Returns why the sample is refused once this part of it is replaced.
-fn refusal(part: Str, replacement: Str) -> Text {
-  _ = Contract.parse(sample_source.replace(part, replacement)) catch e { return e.reason }
+// Returns why a contract is refused once this part of it is replaced.
+fn refusal(part: Str, replacement: Str, source: [u8] = sample_source) -> Text {
+  _ = Contract.parse(source.replace(part, replacement)) catch e { return e.reason }
   "accepted"
 }
 
@@ -43,23 +43,16 @@ test "terms that make no sense are refused" {
   expect refusal("71.5", each("-1", "71.505", "1000000001")).contains("per_person")
 }
 
-// Returns why the sample is refused with Kids rate added, once this has replaced its price.
-fn kids_rate_refusal(price: Str) -> Text {
-  _ = Contract.parse(sample_with(kids_rate.replace(`"fixed_price": 40,`, price))) catch e {
-    return e.reason
-  }
-
-  "accepted"
-}
-
 test "a fixed price is written like a rate" {
-  expect kids_rate_refusal("\"fixed_price\": {each("0", "49.49", "1000000000")},") == "accepted"
-  expect kids_rate_refusal("\"fixed_price\": {each("-1", "40.005", "1000000001")},")
+  source = sample_with(kids_rate)
+  expect refusal("40", each("0", "49.49", "1000000000"), source) == "accepted"
+  expect refusal("40", each("-1", "40.005", "1000000001"), source)
     .contains("child_discounts[6].fixed_price")
 }
 
 test "a discount with a percentage and a fixed price, or neither, is refused by name" {
-  expect kids_rate_refusal(each(`"fixed_price": 40, "percent_off": 0,`, "", `"fixed_price": null,`))
+  fields = each(`"fixed_price": 40, "percent_off": 0,`, "", `"fixed_price": null,`)
+  expect refusal(`"fixed_price": 40,`, fields, sample_with(kids_rate))
     == "Kids rate needs either percent_off or fixed_price, but not both"
   expect refusal(`"percent_off": 50,`, "").starts_with("First child needs either")
 }

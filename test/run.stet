@@ -7,7 +7,7 @@ import settings
 import tasks
 import time { Date }
 import extra/tui
-import /src/contract { Contract, Name, Names, Offer, Rate, RoomType, Season }
+import /src/contract { ChildDiscount, Contract, Name, Names, Offer, Rate, RoomType, Season }
 import /src/money { Money }
 
 const sample: [u8] = embed "../contracts/miramar.json"
@@ -58,35 +58,37 @@ fn compare_across_runs() {
   with_program((edit desk) => desk.press("3", "660.00 EUR, up 36.00"))
 }
 
+fn save_contract(terms: Contract) { io.save("hotel.json", json.encode(terms)) }
+
+// A season of one week for each name, one after another.
+fn weekly_seasons(start: Date, names: [Name]) -> List<Season> {
+  List.filled_by(names.size, at => Season {
+    name: names[at],
+    first_night: Date.from_day_number(start.day_number() + 7 * at),
+    last_night: Date.from_day_number(start.day_number() + 7 * at + 6),
+  })
+}
+
 // Thirty types of room that any part of a party of eight could have, and a new season every week.
-fn large_contract() -> Text {
-  start = Date { year: 2027, month: 1, day: 1 }.day_number()
-  seasons = List.filled_by(52, week => {
-    (first, last) =
-      (Date.from_day_number(start + 7 * week), Date.from_day_number(start + 7 * week + 6))
-    """
-      \{"name": "W{week}", "first_night": "{first}", "last_night": "{last}"}
-      """
-  })
-
-  rooms = List.filled_by(30, kind => {
-    rates = List.filled_by(52, week => """
-      "W{week}": \{"per_person": {129 - kind}}
-      """)
-    """
-      \{"name": "R{kind}", "available": 100, "beds": 8, "rates": \{{rates.join(",")}}}
-      """
-  })
-
-  """
-    \{"hotel": "Vast", "currency": "EUR", "adult_age": 18,
-    "seasons": [{seasons.join(",")}], "rooms": [{rooms.join(",")}],
-    "free_night_offers": [\{"name": "7 for 6", "stay": 7, "pay": 6}]}
-    """
+fn large_contract() -> Contract {
+  weeks = List.filled_by(52, at => Name("W{at}"))
+  Contract {
+    hotel: "Vast",
+    currency: "EUR",
+    adult_age: 18,
+    seasons: weekly_seasons(Date { year: 2027, month: 1, day: 1 }, weeks),
+    rooms: List.filled_by(30, kind => RoomType {
+      name: "R{kind}",
+      available: 100,
+      beds: 8,
+      rates: Map.of(weeks, week => (Text(week), Rate { per_person: Money(129 - kind) })),
+    }),
+    free_night_offers: [Offer { name: "7 for 6", stay: 7, pay: 6 }],
+  }
 }
 
 fn quote_eight_for_a_year() {
-  io.save("hotel.json", large_contract())
+  save_contract(large_contract())
   with_program((edit desk) => {
     desk.press("a\r30\r".repeat(8), "Party of 8")
     desk.press("d\r\x15364\r", "249,600.00")  // 8 people pay for 312 nights at 100.00.
@@ -101,12 +103,8 @@ fn quote_eight_for_a_year() {
 }
 
 fn quote_seven_children_at_a_fixed_price() {
-  discount = `{"name": "Kids", "max_age": 11, "fixed_price": 40, "paying_adults": 1}`
-  offers = `"free_night_offers"`
-  io.save(
-    "hotel.json",
-    large_contract().replace(offers, "\"child_discounts\": [{discount}], {offers}"),
-  )
+  discount = ChildDiscount { name: "Kids", max_age: 11, fixed_price: 40, paying_adults: 1 }
+  save_contract(Contract { ..large_contract(), child_discounts: [discount] })
   with_program((edit desk) => {
     desk.press("a\r30\r{"a\r8\r".repeat(7)}", "Party of 8")
     desk.press("d\r\x15364\rs", "118,560.00")  // 312 nights at 100.00 + 7 × 40.00.
@@ -129,7 +127,9 @@ fn export_the_longest_calendar() {
 
 // These calendars would take minutes, which is far longer than any key here is given, q included.
 fn work_and_quit_during_a_calendar() {
-  io.save("hotel.json", large_contract().replace("2027-12-30", "2029-12-30"))
+  var terms = large_contract()
+  terms.seasons[51].last_night = Date { year: 2029, month: 12, day: 30 }
+  save_contract(terms)
   with_program((edit desk) => {
     desk.press("a\r30\r".repeat(8), "Party of 8")
     desk.press("5", "4,800.00")
@@ -152,16 +152,10 @@ fn weekly(limit: Names?, weeks: Weeks) -> Names? {
 }
 
 // The sample with a season for each week, 30 types of room and ten offers.
-fn weekly_contract(week_count: Size, rise: Int) -> Text {
+fn weekly_contract(week_count: Size, rise: Int) -> Contract {
   var terms = Contract.sample()
-  start = terms.earliest_night().day_number()
   weeks: Weeks = List.filled_by(week_count, at => (Name("S{at}"), terms.seasons[at % 3].name))
-  terms.seasons = List.filled_by(week_count, at => Season {
-    name: weeks[at].0,
-    first_night: Date.from_day_number(start + 7 * at),
-    last_night: Date.from_day_number(start + 7 * at + 6),
-  })
-
+  terms.seasons = weekly_seasons(terms.earliest_night(), weeks.map(week => week.0))
   terms.rooms = List.filled_by(30, at => {
     (room, round) = (terms.rooms[at % 4], at / 4)
     var rates = Map<Text, Rate>()
@@ -179,16 +173,16 @@ fn weekly_contract(week_count: Size, rise: Int) -> Text {
     terms.free_night_offers.push(Offer { name: "{stay} for {stay - 1}", stay, pay: stay - 1 })
   }
 
-  json.encode(terms)
+  terms
 }
 
 // Saves the party for 14 nights, raises every rate and compares. Returns how long that took.
 fn time_comparison(week_count: Size, ages: [Int], first_prices: Str) -> Duration {
   var taken = 0s
-  io.save("hotel.json", weekly_contract(week_count, 0))
+  save_contract(weekly_contract(week_count, 0))
   with_program((edit desk) => {
     desk.press("{ages.map(age => "a\r{age}\r").join("")}d\r\x1514\rs", "Saved as quote")
-    io.save("hotel.json", weekly_contract(week_count, 1))
+    save_contract(weekly_contract(week_count, 1))
     desk.press("r3", "EUR, up")
     start = Clock.monotonic()
     desk.press(
