@@ -2,10 +2,10 @@
 import io
 import random
 import ./contract { Contract }
-import ./keys { add_family, down, end, up }
+import ./keys { add_family, down, end, escape }
 import ./planner { Planner, amend_contract, disk_with_contract, quotes_on_disk, restore }
 import ./storage { Storage }
-import ./app
+import ./app { App }
 
 with Fs, Disk, FileInfo, FileControl = disk_with_contract()
 
@@ -34,6 +34,22 @@ test "every page warns of a changed contract file, until r loads it" {
   expect loaded.contains("660.00 EUR, up 36.00") and not loaded.contains(warning)
   amend_contract(`"per_person": 55`, `"per_person": 56`)
   expect planner.press(down).contains(warning)
+}
+
+test "the warning keeps the last row, behind a dialog and under a message" {
+  var planner = Planner()
+  _ = planner.press(add_family)
+  amend_contract("52", "55")
+  in_dialog = planner.press("a")
+  expect in_dialog.contains("New traveler") and in_dialog.lines()[23] == warning
+
+  _ = planner.press(escape)
+  saved = planner.press("s")
+  expect saved.lines()[22..] == ["Saved as quote 1.", warning]
+  expect saved.contains("1. Cheapest 624.00")
+
+  moved = planner.press(down)
+  expect not moved.contains("Saved as quote") and moved.lines()[23] == warning
 }
 
 test "the warning goes by the file's text, and outlasts a reload that fails" {
@@ -114,7 +130,7 @@ test "the built-in sample never warns, and nor does a contract that isn't from a
   Fs.files["/dev/contract"] = copy contract.sample_source
   contract_file: Path? = if each(true, false) { "/dev/contract" } else { none }
   var planner = Planner()
-  planner.app = app.App.open(Storage { ..planner.app.storage, contract_file })
+  planner.app = App.open(Storage { ..planner.app.storage, contract_file })
   Fs.files.clear()
   expect not planner.press(add_family).contains(warning)
 }

@@ -5,6 +5,11 @@ import ./planner {
 
 with Fs, Disk, FileInfo, FileControl = disk_with_contract()
 
+const plain_titles = "arrival,nights,price,currency,rooms,reason,hotel,party,wishes"
+
+const compared_titles =
+  "arrival,nights,price,currency,rooms,reason,was,was_currency,change,hotel,party,wishes,was_hotel"
+
 // The hotel, party and wishes of an exported line.
 const family_cells = "Hotel Miramar,Ann 41 + Bob 39 + Cy 11,"
 
@@ -13,10 +18,15 @@ test "an export has a line for each arrival, with its names quoted" {
   var planner = Planner()
   _ = planner.press_and_wait("{add_family}5")
   lines = planner.export()
-  expect lines.size == 215
-    and lines[0] == "arrival,nights,price,currency,rooms,reason,hotel,party,wishes"
+  expect lines.size == 215 and lines[0] == plain_titles
   expect lines.has(`2027-07-17,7,1485.00,EUR,"Triple, ""sea""",,` + family_cells)
   expect lines[214] == "2027-10-31,7,,EUR,,no season,{family_cells}"
+}
+
+test "a traveler's name is quoted too" {
+  var planner = Planner()
+  _ = planner.press_and_wait("aJo \"Nan\", Sr\r70\r5")
+  expect planner.export()[1] == `2027-04-01,7,288.00,EUR,Double,,Hotel Miramar,"Jo ""Nan"", Sr 70",`
 }
 
 test "each exported line names the hotel, the party and the wishes" {
@@ -24,7 +34,7 @@ test "each exported line names the hotel, the party and the wishes" {
   _ = planner.press_and_wait("{add_family}{add_wishes}5")
   lines = planner.export()
   context = "Hotel Miramar,Ann 41 + Bob 39 + Cy 11,Ann apart from Bob + Ann with Cy"
-  expect lines[0] == "arrival,nights,price,currency,rooms,reason,hotel,party,wishes"
+  expect lines[0] == plain_titles
   expect lines[1] == "2027-04-01,7,820.80,EUR,Double + Double,,{context}"
   expect lines.last() == "2027-10-31,7,,EUR,,no season,{context}"
 }
@@ -33,8 +43,7 @@ test "a comparison's export adds what it was, and the change" {
   var planner = compare_after([("04-01", "04-08"), ("10-31", "11-03")])
   lines = planner.export()
   expect lines.size == 218
-  expect lines[0]
-    == "arrival,nights,price,currency,rooms,reason,was,was_currency,change,hotel,party,wishes,was_hotel"
+  expect lines[0] == compared_titles
   expect lines[1] == "2027-04-01,7,,EUR,,no season,624.00,EUR,,{family_cells},Hotel Miramar"
   expect lines[8] == "2027-04-08,7,624.00,EUR,Triple,,624.00,EUR,0.00,{family_cells},Hotel Miramar"
   expect lines.has("2027-10-26,7,624.00,EUR,Triple,,,EUR,,{family_cells},Hotel Miramar")
@@ -54,9 +63,17 @@ test "a comparison's export names both hotels" {
   (hotel, change) = each(("Hotel Alpenblick", ""), ("Hotel Miramar", "36.00"))
   var planner = compare_after([("Hotel Miramar", hotel), ("52", "55")])
   expect planner.export()[..2] == [
-    "arrival,nights,price,currency,rooms,reason,was,was_currency,change,hotel,party,wishes,was_hotel",
+    compared_titles,
     "2027-04-01,7,660.00,EUR,Triple,,624.00,EUR,{change},{hotel},Ann 41 + Bob 39 + Cy 11,,Hotel Miramar",
   ]
+}
+
+test "another currency has no change, and the comparison's columns go when it stops" {
+  var planner = compare_after([("EUR", "CHF")])
+  expect planner.export()[..2]
+    == [compared_titles, "2027-04-01,7,624.00,CHF,Triple,,624.00,EUR,,{family_cells},Hotel Miramar"]
+  _ = planner.press("c")
+  expect planner.export()[..2] == [plain_titles, "2027-04-01,7,624.00,CHF,Triple,,{family_cells}"]
 }
 
 test "nothing is exported with no rows, or until the present calendar is finished" {

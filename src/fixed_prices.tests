@@ -2,7 +2,7 @@
 import json
 import ./contract { Contract }
 import ./fixtures { kids_rate, sample_with }
-import ./keys { add_ann_and_cy, add_family, down, set_dates, up }
+import ./keys { add_ann_and_cy, add_family, set_dates }
 import ./planner { amend_contract, disk_with_contract, start_on, write_contract }
 
 with Fs, Disk, FileInfo, FileControl = disk_with_contract()
@@ -56,6 +56,16 @@ test "the lower fare wins, and at equal fares the discount that's listed first" 
   write_contract(sample_with(kids_rate.replace("40", `49.49, "seasons": ["High"]`)))
   lower = planner.press("r")
   expect lower.contains("Cheapest: 1,484.94") and lower.contains("Cy (11): Kids rate in High")
+}
+
+test "a fixed price is only given in a room whose rate isn't below it" {
+  var planner = start_on(sample_with(kids_rate.replace("40", "95")))
+  double = planner.press("{add_ann_and_cy}{set_dates("2027-07-17", "7")}2")
+  triple = planner.press(" ")
+  expect double.contains(each("Cheapest: 1,104.00", "Double: Ann, Cy (11)", "Cy (11): no discount"))
+  expect triple.contains("2. 60.00 more: 1,164.00") and triple.contains("Triple: Ann, Cy (11)")
+  expect triple.count("High 194.00 99.00 95.00") == 6
+  expect triple.contains("Cy (11): Kids rate in High season")
 }
 
 test "a fixed price needs its paying adults in the child's room" {

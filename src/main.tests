@@ -2,6 +2,7 @@
 import sockets { FakeSignals }
 import system { FakeDisk, FakeEnv, FakeLog, FakeStdin, FakeStdout }
 import unix { FakeTerminal }
+import ./contract
 import ./fixtures
 import ./keys { add_ann_and_cy, add_family, set_dates }
 
@@ -53,6 +54,33 @@ test "it doesn't start with an invalid fixed price" {
     Fs.files["hotel.json"] = fixtures.sample_with(discount)
     expect main() == 2 and Log.lines[at].contains(complaint)
   }
+}
+
+test "a mistake in a discount is given by its place, or by its name if it has two prices" {
+  (fields, ending) = each(
+    (
+      `"min_age": 2, "percent_off": 12.5, "paying_adults": 2`,
+      `"child_discounts[2].percent_off": must be a whole number`,
+    ),
+    (
+      `"min_age": 2, "percent_off": 50, "paying_adults": 0`,
+      `"child_discounts[2].paying_adults": must be at least 1`,
+    ),
+    (
+      `"min_age": 2, "percent_off": 50, "fixed_price": 10, "paying_adults": 2`,
+      "First child needs either percent_off or fixed_price, but not both",
+    ),
+    (
+      `"min_age": 12, "percent_off": 50, "fixed_price": 10, "paying_adults": 2`,
+      `"child_discounts[2]": min_age is above max_age`,
+    ),
+  )
+  Env.arguments = ["hotel.json"]
+  Fs.files["hotel.json"] = contract.sample_source.replace(
+    `"min_age": 2, "max_age": 11, "nth_child": 1, "percent_off": 50, "paying_adults": 2`,
+    `"max_age": 11, "nth_child": 1, ` + fields,
+  )
+  expect main() == 2 and Log.lines.size == 1 and Log.lines[0].ends_with(ending)
 }
 
 test "--quotes chooses where quotes are saved" {

@@ -1,3 +1,5 @@
+import ./contract { ChildDiscount }
+import ./fares { Fare }
 import ./fixtures { date, party_aged, stay_from }
 
 fn high_night(party: Party) -> Quote { Quote(Contract.sample(), party, stay_from("2027-07-17", 1)) }
@@ -26,6 +28,34 @@ test "an adult in another room doesn't earn a child's discount" {
 
 test "children don't get a room of their own, even where that would be cheaper" {
   expect cheapest(high_night(party_aged([40, 17, 17, 16]))) == "Family: Ann Bob Cy Di = 448.00"
+}
+
+test "a room has a first child for each discount's own ages" {
+  small = ChildDiscount {
+    name: "Small",
+    min_age: 2,
+    max_age: 6,
+    nth_child: 1,
+    percent_off: 100,
+    paying_adults: 2,
+  }
+
+  big = ChildDiscount { ..small, name: "Big", min_age: 7, max_age: 11, percent_off: 50 }
+  terms = Contract { ..Contract.sample(), child_discounts: [small, big] }
+  quoted = Quote(terms, party_aged([41, 39, 11, 6]), stay_from("2027-04-01", 7))
+  expect cheapest(quoted) == "Family: Ann Bob Cy Di = 885.00"
+  expect quoted.arrangements[0].bookings[0].bill.charges[0].fares[2..]
+    == [Fare { price: 29.50, discount: "Big" }, Fare { price: 0, discount: "Small" }]
+}
+
+test "a free baby counts as a guest, and so cancels the single supplement" {
+  week = stay_from("2027-07-17", 7)
+  alone = Quote(Contract.sample(), party_aged([41]), week)
+  expect alone.arrangements.map(each => (Text(each.bookings[0].bill.room), each.total()))
+    == [("Single", 660), ("Double", 882)]
+  with_baby = Quote(Contract.sample(), party_aged([41, 1]), week)
+  expect cheapest(with_baby) == "Double: Ann Bob = 552.00"
+  expect with_baby.arrangements[0].bookings[0].bill.charges[0].supplement == 0
 }
 
 test "a room that's closed for part of the stay isn't offered" {

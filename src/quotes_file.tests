@@ -2,7 +2,7 @@
 import random
 import ./fixtures
 import ./form { Outcome }
-import ./keys { add_family, end, escape, left }
+import ./keys { add_family, end, escape }
 import ./planner { Planner, amend_contract, disk_with_contract, quotes_on_disk, restore }
 import ./storage
 

@@ -2,7 +2,7 @@
 import json
 import /src/contract { Contract, Rate, RoomType, Season }
 import /src/fixtures
-import /src/keys { add_adults, add_family, down, end, set_dates, up }
+import /src/keys { add_adults, add_family, down, end, set_dates }
 import /src/money
 import /src/planner {
   Planner, amend_contract, compare_after, disk_with_contract, price_some_arrivals, start_on,
@@ -168,6 +168,12 @@ test "only Now follows a reload, and another hotel's prices aren't counted as ch
   expect screen.contains("Was: Hotel Miramar, in EUR. Now: Hotel Alpenblick, in EUR.")
   expect not screen.contains("unchanged") and planner.style_of("at another hotel") == styles.plain
   expect planner.calendar_rows()[0] == "04-01 05-22 624.00 600.00 at another hotel"
+}
+
+test "prices in another currency aren't counted as changes" {
+  var planner = compare_after([("EUR", "CHF")])
+  expect planner.press("").contains("Was: Hotel Miramar, in EUR. Now: Hotel Miramar, in CHF.")
+  expect planner.calendar_rows()[0] == "04-01 05-22 624.00 624.00 in another currency"
 }
 
 test "comparing lasts until that very quote leaves the list" {

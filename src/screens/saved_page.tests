@@ -91,6 +91,28 @@ test "a room that another hotel doesn't have isn't said to be no longer possible
   )
 }
 
+test "wishes that another hotel can't meet are shown before its refusal, and on the Calendar" {
+  var planner = Planner(), terms = Contract.sample()
+  expect planner.press("{add_family}wa\rs").contains("1. Cheapest 820.80")
+  terms.hotel = "Hotel Alpenblick"
+  for edit room in terms.rooms[..2] { room.available = 0 }
+  write_contract(json.encode(terms))
+  planner.show_whole_pages()
+  report = planner.press("r3").replace("│", "").replace("┃", "").words().list().join(" ")
+  places = [
+    two_hotels,
+    "Wishes",
+    "Ann apart from Bob",
+    "Cheapest arrangement",
+    "Saved: 820.80 EUR",
+    "Now: no quote. The party would fit, but not with these wishes about who shares.",
+  ].map(words => report.find_bytes(words) else panic("it doesn't say {words}"))
+  expect places.is_sorted()
+
+  _ = planner.press_and_wait("c")
+  expect planner.calendar_rows()[0] == "04-01 05-22 820.80 wishes unmet not possible at this hotel"
+}
+
 test "a renamed hotel is another hotel, whatever its currency" {
   var planner = Planner()
   _ = planner.press("{add_family}s3")
