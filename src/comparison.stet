@@ -1,15 +1,14 @@
 // Sets a saved quote beside what the same party and dates cost under today's contract.
-import diff
-import json
 import ./billing
 import ./breakdown
+import ./clauses
 import ./contract { Contract }
 import ./money { Money }
 import ./party { Party }
 import ./quote { Arrangement, Booking, Quote }
 import ./report { Report, Tone }
 import ./stay { Stretch }
-import ./wording { Clause }
+import ./wording
 
 spec fn can_keep(
   party: Party,
@@ -167,19 +166,15 @@ fn add_cheapest(edit report: Report, saved: Quote, terms: Contract) {
   add_rooms(edit report, today.arrangements[0], terms)
 }
 
-fn clauses(terms: Contract) -> List<Clause> {
-  wording.contract_sections(terms).flat_map(section => section.clauses)
-}
-
 fn add_contract_changes(edit report: Report, before: Contract, after: Contract) {
   report.add("Changes to the contract", :heading)
-  (was, now) = (clauses(before), clauses(after))
-  if was == now { report.add("None") }
-
-  // Their JSON differs whenever the clauses do, which their words needn't.
-  for item in diff.items(was.map(each => json.encode(each)), now.map(each => json.encode(each))) {
-    if item is :removed(at) { report.add("- {was[at].words()}", :muted) }
-    if item is :added(at) { report.add("+ {now[at].words()}") }
+  amendments = clauses.amendments(before, after)
+  if amendments.is_empty() { report.add("None") }
+  for amendment in amendments {
+    match amendment {
+      :removed(clause) => report.add("- {clause.words()}", :muted)
+      :added(clause) => report.add("+ {clause.words()}")
+    }
   }
 }
 

@@ -1,9 +1,7 @@
-fn clauses_of(terms: Contract) -> List<Text> {
-  contract_sections(terms).flat_map(section => section.clauses).map(clause => clause.words())
-}
+fn wording_of(terms: Contract) -> List<Text> { clauses_of(terms).map(clause => clause.words()) }
 
 test "each kind of clause has all of its conditions" {
-  expect clauses_of(Contract.sample()).has(
+  expect wording_of(Contract.sample()).has(
     each(
       "Mid: 2027-08-28 to 2027-09-24",
       "Family: 1 available, 5 beds, at least 3 guests, at most 3 adults",
@@ -19,7 +17,7 @@ test "each kind of clause has all of its conditions" {
 test "a season with no rate is shown as closed" {
   var terms = Contract.sample()
   terms.seasons[0].name = "Winter"
-  expect clauses_of(terms).has("Single, Winter: closed")
+  expect wording_of(terms).has("Single, Winter: closed")
 }
 
 test "a fixed price is shown as an amount for a night" {
