@@ -2,7 +2,6 @@
 import time { Date }
 import ./archive { Archive, SavedQuote }
 import ./calendar { Calendar }
-import ./comparison
 import ./contract { Contract }
 import ./entry { StayEntry, TravelerEntry }
 import ./export
@@ -12,6 +11,7 @@ import ./pricer { Pricer }
 import ./prices { Inquiry }
 import ./quote { Quote }
 import ./report { Report }
+import ./saved_report
 import ./stay { Stay }
 import ./storage { Source, Storage }
 
@@ -149,7 +149,7 @@ pub fn App.comparison_for(edit self, saved: Quote) -> Report {
     return last.report
   }
 
-  report = comparison.compare(saved, @form.terms)
+  report = saved_report.write(saved, @form.terms)
   @last_comparison = Comparison { saved, terms: @form.terms, report }
   report
 }

@@ -1,7 +1,7 @@
 import json
 import ./archive { Archive }
-import ./comparison
 import ./fixtures { report_lines, saved_file, saved_fixed_prices, saved_ties }
+import ./saved_report
 
 fn read_quote(file: Str) -> Quote { json.decode_saved<Archive>(file).quotes[0].quote }
 
@@ -119,7 +119,7 @@ test "after any one edit, a quote is refused or is shown at the prices that it w
     }
 
     expect saved.arrangements.map(each => each.total()) == prices
-    lines = report_lines(comparison.compare(saved, Contract.sample()))
+    lines = report_lines(saved_report.write(saved, Contract.sample()))
     expect lines.last() == "All rooms: 624.00 EUR"
     shown += 1
   }

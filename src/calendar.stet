@@ -1,6 +1,6 @@
 // A party's prices on every arrival date, as rows and a summary.
 import time { Date }
-import ./comparison { Change }
+import ./change { Change }
 import ./contract { Contract }
 import ./money
 import ./party { Party }
@@ -56,7 +56,7 @@ pub data Arrival { now: Day, was: Day? }
 
 pub fn Arrival.change(self) -> Change? {
   was = try @was
-  comparison.change_between(
+  change.change_between(
     was.inquiry.terms,
     was.answer.price(),
     @now.inquiry.terms,

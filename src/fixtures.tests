@@ -1,8 +1,9 @@
 // Helpers that the other tests share.
 import time { Date }
-import ./contract { Age }
+import ./contract { Age, Contract }
 import ./party { Party, Traveler }
 import ./prices { Day, Inquiry, PriceList }
+import ./quote { Quote }
 import ./report { Report }
 import ./stay { Stay }
 
@@ -37,6 +38,10 @@ pub fn sample_with(discount: Str) -> List<u8> {
   contract.sample_source.replace(end_of_list, ", {discount}{end_of_list}")
 }
 
+pub fn sample_amended(part: Str, replacement: Str) -> Contract {
+  Contract.parse(contract.sample_source.replace(part, replacement))
+}
+
 const names = ["Ann", "Bob", "Cy", "Di", "Ed", "Flo", "Gus", "Hal"]
 
 // Names the travelers Ann, Bob, Cy and so on.
@@ -54,6 +59,12 @@ pub fn date(text: Str) -> Date { Date.parse(text) else panic("that isn't a date"
 
 pub fn stay_from(arrival: Str, nights: Int) -> Stay {
   Stay { arrival: date(arrival), departure: date(arrival).plus_days(nights) else panic("too long") }
+}
+
+// Its arrangements are a triple, the family room, a single with a double or a triple, and two
+// doubles.
+pub fn one_night_quote() -> Quote {
+  Quote(Contract.sample(), party_aged([40, 20, 8]), stay_from("2027-07-17", 1))
 }
 
 pub fn report_lines(report: Report) -> List<Text> {

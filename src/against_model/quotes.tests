@@ -6,7 +6,6 @@ import /src/archive { Archive }
 import /src/audit
 import /src/billing { Bill }
 import /src/breakdown
-import /src/comparison
 import /src/contract { ChildDiscount, Contract, RoomType }
 import /src/fixtures { party_aged, report_lines }
 import /src/form { Outcome }
@@ -14,6 +13,7 @@ import /src/model { Case, Room, shown }
 import /src/money { Money }
 import /src/quote { Arrangement, Quote }
 import /src/report { Report }
+import /src/repricing
 import ./generators { SmallParty, random_case }
 
 // Each room's table has each night once, in its season. A night is free or at the model's price,
@@ -75,7 +75,7 @@ fn check_against_model(case: Case) -> Outcome {
     }
 
     expect sleepers.sorted() == case.people()
-    expect comparison.reprice(quoted, arrangement, case.terms) == arrangement.total()
+    expect repricing.reprice(quoted, arrangement, case.terms) == arrangement.total()
   }
 
   case.check_breakdown(quoted.arrangements[0])

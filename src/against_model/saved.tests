@@ -1,11 +1,12 @@
 // Checks Saved's report on a drawn quote, under a changed contract, against the slow model.
 import random
-import /src/comparison
 import /src/contract { Name }
 import /src/fixtures { report_lines }
 import /src/model { shown }
 import /src/quote { Quote }
 import /src/report { Line, Tone }
+import /src/repricing
+import /src/saved_report
 import ./generators { SmallParty, amend, random_case }
 
 // Names that are only nearly those of a drawn contract count as others.
@@ -31,7 +32,7 @@ fn check_comparison(
     case.terms.currency = other_currencies[rng.below(other_currencies.size)]
   }
 
-  report = comparison.compare(saved, case.terms)
+  report = saved_report.write(saved, case.terms)
   lines = List.filled_by(report.line_count(), at => report.line(at))
 
   // Before any price, the page says what the list of quotes doesn't: another hotel, and each wish.
@@ -60,7 +61,7 @@ fn check_comparison(
   var verdicts = List<Text>()
   for at, arrangement in saved.arrangements {
     (was, now) = (arrangement.total().units, case.price_of(arrangement))
-    expect comparison.reprice(saved, arrangement, case.terms)?.units == now
+    expect repricing.reprice(saved, arrangement, case.terms)?.units == now
     (verdict, tone) = if now is some(price) {
       (words, color) = case.movement(saved.terms, was, price)
       ("now {shown(price)}, {words}", color)

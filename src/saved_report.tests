@@ -1,25 +1,10 @@
 import ./contract { Name, Names, Offer }
-import ./fixtures { party_aged, report_lines, stay_from }
+import ./fixtures { one_night_quote, report_lines, sample_amended }
 
-// Its arrangements are a triple, the family room, a single with a double or a triple, and two
-// doubles.
-fn saved_quote() -> Quote {
-  Quote(Contract.sample(), party_aged([40, 20, 8]), stay_from("2027-07-17", 1))
-}
-
-fn amended(part: Str, replacement: Str) -> Contract {
-  Contract.parse(contract.sample_source.replace(part, replacement))
-}
-
-fn prices_under(terms: Contract) -> List<Money?> {
-  saved = saved_quote()
-  saved.arrangements.map(arrangement => reprice(saved, arrangement, terms))
-}
-
-fn text_under(terms: Contract) -> Text { report_lines(compare(saved_quote(), terms)).join("\n") }
+fn text_under(terms: Contract) -> Text { report_lines(write(one_night_quote(), terms)).join("\n") }
 
 test "a rise in one rate shows the clause, the new price and the new cheapest" {
-  text = text_under(amended("99", "120"))
+  text = text_under(sample_amended("99", "120"))
   expect text.starts_with("""
     Cheapest arrangement
     Saved: 247.50 EUR
@@ -40,27 +25,12 @@ test "a rise in one rate shows the clause, the new price and the new cheapest" {
 }
 
 test "a fall is shown, but not a difference between currencies" {
-  expect text_under(amended("99", "90")).contains("225.00 EUR, down 22.50")
-  expect text_under(amended("EUR", "GBP")).contains("247.50 GBP, in another currency")
-}
-
-test "rooms are matched by name and not by position" {
-  var terms = Contract.sample()
-  terms.rooms.reverse()
-  expect prices_under(terms) == [247.50, 280, 294, 308, 331]
-  expect prices_under(amended("Triple", "Studio")) == [none, 280, 294, none, 331]
-}
-
-test "an arrangement that breaks the new contract isn't priced" {
-  expect prices_under(amended(`"available": 4`, `"available": 1`)) == [247.50, 280, 294, 308, none]
-  expect prices_under(amended(`"beds": 3`, `"beds": 2`)) == [none, 280, 294, 308, 331]
-  var closed = Contract.sample()
-  closed.rooms[3].rates.clear()
-  expect prices_under(closed) == [247.50, none, 294, 308, 331]
+  expect text_under(sample_amended("99", "90")).contains("225.00 EUR, down 22.50")
+  expect text_under(sample_amended("EUR", "GBP")).contains("247.50 GBP, in another currency")
 }
 
 test "dates that have lost their season are explained" {
-  text = text_under(amended("2027-07-10", "2027-07-20"))
+  text = text_under(sample_amended("2027-07-10", "2027-07-20"))
   expect text.contains("Now: no quote. The contract has no season for the night of Sat 2027-07-17.")
   expect text.contains("1. Saved 247.50, no longer possible")
 }
@@ -104,7 +74,7 @@ fn versions_of_the_sample() -> List<Contract> {
     sample,
     Contract { ..sample, child_discounts: sample.child_discounts.reversed() },
     Contract { ..sample, rooms: sample.rooms.reversed() },
-  ] + edits.map(((part, replacement)) => amended(part, replacement))
+  ] + edits.map(((part, replacement)) => sample_amended(part, replacement))
 }
 
 fn check_changes_between_any_two(versions: [Contract]) {
