@@ -56,12 +56,7 @@ pub data Arrival { now: Day, was: Day? }
 
 pub fn Arrival.change(self) -> Change? {
   was = try @was
-  change.change_between(
-    was.inquiry.terms,
-    was.answer.price(),
-    @now.inquiry.terms,
-    @now.answer.price(),
-  )
+  Change(was.inquiry.terms, was.answer.price(), @now.inquiry.terms, @now.answer.price())
 }
 
 // What the page shows of an arrival. A comparison has no rooms, so they don't split its rows.
@@ -173,9 +168,6 @@ pub fn Calendar.summary(self) -> Text {
   some(Arrival { now, was: some(was) }) = @done.first() else return price_range(@done)
   before = was.inquiry.terms
   after = now.inquiry.terms
-  if before.hotel == after.hotel and before.currency == after.currency {
-    return change_counts(@done)
-  }
-
+  if change.are_comparable(before, after) { return change_counts(@done) }
   "Was: {before.hotel}, in {before.currency}. Now: {after.hotel}, in {after.currency}."
 }

@@ -1,7 +1,7 @@
 // The Saved page's report, which sets a quote beside what the same party and dates cost under
 // today's contract.
 import ./breakdown
-import ./change
+import ./change { Change }
 import ./clauses
 import ./contract { Contract }
 import ./money
@@ -32,8 +32,7 @@ fn add_cheapest(edit report: Report, saved: Quote, terms: Contract) {
     return report.add("Now: no quote. {wording.refusal(reason, terms)}", :bad)
   }
 
-  (text, tone) =
-    change.change(saved.terms, saved.lowest_price(), terms, today.lowest_price()).describe()
+  (text, tone) = Change(saved.terms, saved.lowest_price(), terms, today.lowest_price()).describe()
   report.add("Now:   {money.format(today.lowest_price())} {terms.currency}, {text}", tone)
   add_rooms(edit report, today.arrangements[0], terms)
 }
@@ -53,15 +52,10 @@ fn add_contract_changes(edit report: Report, before: Contract, after: Contract) 
 fn add_repriced(edit report: Report, saved: Quote, terms: Contract) {
   report.add("The saved arrangements, with the same people in the same rooms", :heading)
   for at, arrangement in saved.arrangements {
-    was = "{at + 1}. Saved {money.format(arrangement.total())}"
-    if repricing.reprice(saved, arrangement, terms) is some(price) {
-      (text, tone) = change.change(saved.terms, arrangement.total(), terms, price).describe()
-      report.add("{was}, now {money.format(price)}, {text}", tone)
-    } else {
-      (text, tone) = change.loss(saved.terms, terms).describe()
-      report.add("{was}, {text}", tone)
-    }
-
+    (was, now) = (arrangement.total(), repricing.reprice(saved, arrangement, terms))
+    (text, tone) = Change(saved.terms, was, terms, now).describe()
+    new_price = if now is some(price) { "now {money.format(price)}, " } else { "" }
+    report.add("{at + 1}. Saved {money.format(was)}, {new_price}{text}", tone)
     add_rooms(edit report, arrangement, saved.terms)
   }
 }
