@@ -37,7 +37,8 @@ pub fn Dialog.title(self) -> Text {
   }
 }
 
-pub data Comparison { saved: Quote, terms: Contract, report: Report }
+// Saved's report on this quote, under this contract.
+pub data CachedReport { saved: Quote, terms: Contract, report: Report }
 
 pub data App {
   storage: Storage,
@@ -51,11 +52,11 @@ pub data App {
   traveler_row: Size = 0,
   wish_row: Size = 0,
   saved_row: Size = 0,
+  saved_report_cache: CachedReport? = none,
   // The Calendar's row goes by a date, since its rows come and go.
   chosen_arrival: Date? = none,
   // The quote whose contract the Calendar is comparing with the open one.
   compared: Frozen<SavedQuote>? = none,
-  last_comparison: Comparison? = none,
   dialog: Dialog? = none,
   notice: Notice? = none,
 }
@@ -130,6 +131,17 @@ pub fn App.delete_quote(edit self, unwanted: SavedQuote) {
   @set_archive(changed)
 }
 
+// Writing a report runs a search, so it's kept while it's being scrolled.
+pub fn App.saved_report_for(edit self, saved: Quote) -> Report {
+  if @saved_report_cache is some(last) and last.saved == saved and last.terms == @form.terms {
+    return last.report
+  }
+
+  report = saved_report.write(saved, @form.terms)
+  @saved_report_cache = CachedReport { saved, terms: @form.terms, report }
+  report
+}
+
 pub fn App.fill_form_from(edit self, saved: Quote) {
   @form = Form(@form.terms, saved.party, saved.stay)
   @page = :form
@@ -141,17 +153,6 @@ pub fn App.compare_on_calendar(edit self, saved: SavedQuote) {
   @compared = Frozen.of(saved)
   @chosen_arrival = none
   @page = :calendar
-}
-
-// A comparison runs a search, so it's kept while it's being scrolled.
-pub fn App.comparison_for(edit self, saved: Quote) -> Report {
-  if @last_comparison is some(last) and last.saved == saved and last.terms == @form.terms {
-    return last.report
-  }
-
-  report = saved_report.write(saved, @form.terms)
-  @last_comparison = Comparison { saved, terms: @form.terms, report }
-  report
 }
 
 fn App.inquiry_under(self, terms: Contract) -> Frozen<Inquiry> {

@@ -106,7 +106,7 @@ pub fn show(edit app: App) {
 
   saved = archive.quotes[count - 1 - app.saved_row]
   ui.panel("Quote {saved.number} under today's contract", padding: (1, 0), () => {
-    report_view.show("{saved.number}", app.comparison_for(saved.quote))
+    report_view.show("{saved.number}", app.saved_report_for(saved.quote))
   })
 
   if ui.is_pressed(:enter, help: "put on the form") { app.fill_form_from(saved.quote) }
