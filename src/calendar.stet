@@ -75,8 +75,16 @@ fn Arrival.cells(self) -> Cells {
 
 pub data Row { span: Span, cells: Cells }
 
-// `done` has the arrivals that have been priced so far, from the first.
-pub type Calendar { pub readonly span: Span, pub readonly done: List<Arrival> }
+pub type Calendar {
+  pub readonly span: Span,
+  // What Now is priced for, and what Was is, if it's comparing.
+  now: Frozen<Inquiry>,
+  was: Frozen<Inquiry>?,
+  // The arrivals that have been priced so far, from the first.
+  pub readonly done: List<Arrival>,
+}
+  // So each arrival has a Was if the calendar is comparing, and none has if it isn't.
+  claim every arrival in @done { arrival.now.inquiry == @now and arrival.was?.inquiry == @was }
   claim every at, arrival in @done {
     arrival.now.arrival.day_number() == @span.first.day_number() + at
   }
@@ -86,19 +94,24 @@ pub type Calendar { pub readonly span: Span, pub readonly done: List<Arrival> }
 
 pub fn Calendar.new(span: Span, now: PriceList, was: read PriceList?) -> Calendar {
   claim result.span == span
+  claim result.is_comparing() == (was is not none)
   claim every arrival in result.done {
     arrival.now.inquiry == now.inquiry and arrival.was?.inquiry == was?.inquiry
   }
 
   days = now.days_between(span.first, span.last)
-  saved = was else return Calendar { span, done: days.map(day => Arrival { now: day, was: none }) }
-  saved_days = saved.days_between(span.first, span.last)
-  both = min(days.size, saved_days.size)
-  Calendar {
-    span,
-    done: List.filled_by(both, at => Arrival { now: days[at], was: saved_days[at] }),
+  done = if was is some(saved) {
+    saved_days = saved.days_between(span.first, span.last)
+    both = min(days.size, saved_days.size)
+    List.filled_by(both, at => Arrival { now: days[at], was: saved_days[at] })
+  } else {
+    days.map(day => Arrival { now: day, was: none })
   }
+
+  Calendar { span, now: now.inquiry, was: was?.inquiry, done }
 }
+
+pub fn Calendar.is_comparing(self) -> Bool { @was is not none }
 
 pub fn Calendar.is_finished(self) -> Bool { @done.size == @span.arrivals() }
 
@@ -165,9 +178,9 @@ pub fn Calendar.summary(self) -> Text {
     return "{@done.size.with_commas()} of {@span.arrivals().with_commas()} arrivals done"
   }
 
-  some(Arrival { now, was: some(was) }) = @done.first() else return price_range(@done)
-  before = was.inquiry.terms
-  after = now.inquiry.terms
+  was = @was else return price_range(@done)
+  before = was.terms
+  after = @now.terms
   if change.are_comparable(before, after) { return change_counts(@done) }
   "Was: {before.hotel}, in {before.currency}. Now: {after.hotel}, in {after.currency}."
 }

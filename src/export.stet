@@ -2,52 +2,56 @@
 import csv
 import ./calendar { Arrival, Calendar }
 import ./money { Money }
-import ./prices { Inquiry }
 import ./wording
 
-const price_titles: List<Text> = ["arrival", "nights", "price", "currency", "rooms", "reason"]
-const context_titles: List<Text> = ["hotel", "party", "wishes"]
-const heading = price_titles + context_titles
-
-const compared_heading: List<Text> =
-  price_titles + ["was", "was_currency", "change"] + context_titles + ["was_hotel"]
+// The file's columns in their order. Each one's name is its heading.
+table Column   | is_only_for_comparing: Bool {
+  arrival      | false
+  nights       | false
+  price        | false
+  currency     | false
+  rooms        | false
+  reason       | false
+  was          | true
+  was_currency | true
+  change       | true
+  hotel        | false
+  party        | false
+  wishes       | false
+  was_hotel    | true
+}
 
 fn amount(price: Money?) -> Text { price?.text() else "" }
 
-fn context(inquiry: Inquiry) -> List<Text> {
-  party = inquiry.party
-  [
-    inquiry.terms.hotel,
-    party.travelers.map(traveler => "{traveler.name} {traveler.age}").join(" + "),
-    party.wishes.map(wish => wording.wish(party, wish)).join(" + "),
-  ]
-}
-
-fn cells(arrival: Arrival) -> List<Text> {
+fn cell(arrival: Arrival, column: Column) -> Text {
   now = arrival.now
-  line: List<Text> = [
-    "{now.arrival}",
-    "{now.inquiry.nights}",
-    amount(now.answer.price()),
-    now.inquiry.terms.currency,
-    now.rooms,
-    if now.answer is :refused(reason) { reason.words } else { "" },
-  ]
-  was = arrival.was else return line + context(now.inquiry.value)
-  compared: List<Text> = [
-    amount(was.answer.price()),
-    was.inquiry.terms.currency,
-    amount(arrival.change()?.difference()),
-  ]
-  line + compared + context(now.inquiry.value) + [was.inquiry.terms.hotel]
+  party = now.inquiry.party
+  match column {
+    :arrival => "{now.arrival}"
+    :nights => "{now.inquiry.nights}"
+    :price => amount(now.answer.price())
+    :currency => now.inquiry.terms.currency
+    :rooms => now.rooms
+    :reason => if now.answer is :refused(reason) { reason.words } else { "" }
+    :was => amount(arrival.was?.answer.price())
+    :was_currency => arrival.was?.inquiry.terms.currency else ""
+    :change => amount(arrival.change()?.difference())
+    :hotel => now.inquiry.terms.hotel
+    :party => party.travelers.map(traveler => "{traveler.name} {traveler.age}").join(" + ")
+    :wishes => party.wishes.map(wish => wording.wish(party, wish)).join(" + ")
+    :was_hotel => arrival.was?.inquiry.terms.hotel else ""
+  }
 }
 
 pub fn to_csv(finished: Calendar) -> Text {
   proved require finished.is_finished()
 
-  is_comparing = finished.done.any(arrival => arrival.was is not none)
+  columns = Column.all.filter(column => finished.is_comparing() or not column.is_only_for_comparing)
   var writer = csv.Writer.for_programs(',', :lf)
-  writer.write_row(if is_comparing { compared_heading } else { heading })
-  for arrival in finished.done { writer.write_row(cells(arrival)) }
+  writer.write_row(columns.map(column => Text(column.name)))
+  for arrival in finished.done {
+    writer.write_row(columns.map(column => cell(arrival, column)))
+  }
+
   writer.take_text()
 }

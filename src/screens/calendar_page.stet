@@ -101,7 +101,7 @@ fn show_calendar(edit app: App, shown: Calendar) {
   selected = rows.find_last_where(
     row => app.chosen_arrival is some(chosen) and row.span.first <= chosen
   ) else 0
-  columns = if app.compared is none { plain_columns } else { compared_columns }
+  columns = if shown.is_comparing() { compared_columns } else { plain_columns }
   now_selected = show_rows(columns, rows, selected)
   row = rows.get(now_selected) else return
   if now_selected != selected { app.chosen_arrival = row.span.first }
