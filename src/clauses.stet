@@ -47,13 +47,13 @@ fn rate_clause(room: Name, season: Name, open_at: Rate?) -> Text {
   text
 }
 
-fn reduction(discount: ChildDiscount) -> Text {
-  if discount.fixed_price is some(price) { return "{money.format(price)} a night" }
-  "{discount.percent_off else panic("it has no fixed price")}% off"
-}
-
 fn discount_clause(discount: ChildDiscount) -> Text {
-  var text = "{discount.name}: {reduction(discount)}, ages {discount.min_age}-{discount.max_age}"
+  reduction = match discount.reduction() {
+    :percent_off(percent) => "{percent}% off"
+    :fixed_price(price) => "{money.format(price)} a night"
+  }
+
+  var text = "{discount.name}: {reduction}, ages {discount.min_age}-{discount.max_age}"
   if discount.nth_child is some(nth) { text.add(", child no. {nth}") }
   text.add(", with {discount.paying_adults.with_noun("adult", "adults")}")
   text + limits(discount.seasons, discount.rooms)

@@ -45,6 +45,17 @@ pub data ChildDiscount {
     (percent_off is none) != (fixed_price is none),
     "needs either percent_off or fixed_price, but not both"
 
+// What a discount does to a child's fare.
+pub type Reduction = percent_off(Percent) | fixed_price(Price)
+
+// A discount keeps the two optional fields that files have. Use this in place of reading them.
+pub fn ChildDiscount.reduction(self) -> Reduction {
+  claim never panics
+
+  if @fixed_price is some(price) { return :fixed_price(price) }
+  :percent_off(@percent_off else panic("it has one or the other"))
+}
+
 pub data Offer {
   name: Name,
   stay: Positive,

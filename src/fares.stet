@@ -24,8 +24,10 @@ pub fn discounted(price: Price, percent_off: Percent) -> Price {
 pub fn price_under(discount: ChildDiscount, full_price: Price) -> Price {
   claim result.units == cents_under(discount, full_price)
 
-  if discount.fixed_price is some(price) { return price }
-  discounted(full_price, discount.percent_off else panic("it has no fixed price"))
+  match discount.reduction() {
+    :percent_off(percent) => discounted(full_price, percent)
+    :fixed_price(price) => price
+  }
 }
 
 // The discount's fixed price, or else the full price less its percentage, to the nearest cent.
@@ -116,6 +118,19 @@ fn qualifies(discount: ChildDiscount, adult_age: Age, guests: [Traveler], at: Si
       or discount.nth_child == children_ahead(discount, guests, at) + 1)
 }
 
+// It's 0 if none of them is a percentage.
+fn largest_percentage(discounts: [ChildDiscount]) -> Percent {
+  claim every discount in discounts { (discount.percent_off else 0) <= result }
+  claim result == 0 or any discount in discounts { discount.percent_off == result }
+
+  var largest: Percent = 0
+  for discount in discounts {
+    if discount.reduction() is :percent_off(percent) { largest = max(largest, percent) }
+  }
+
+  largest
+}
+
 fn best_fare(take earned: List<ChildDiscount>, full_price: Price) -> Fare {
   claim result.is_best_of(old earned, full_price)
 
@@ -126,11 +141,10 @@ fn best_fare(take earned: List<ChildDiscount>, full_price: Price) -> Fare {
   if earned.is_empty() { return Fare { price: full_price } }
 
   // A smaller percentage drops out even if it rounds to the same fare, as saved quotes expect.
-  largest = earned.max_by(discount => discount.percent_off else -1)?.percent_off
-  earned.retain(discount => if discount.fixed_price is some(price) {
-    price <= full_price
-  } else {
-    discount.percent_off == largest
+  largest = largest_percentage(earned)
+  earned.retain(discount => match discount.reduction() {
+    :percent_off(percent) => percent == largest
+    :fixed_price(price) => price <= full_price
   })
 
   best = earned.min_by(discount => price_under(discount, full_price))
