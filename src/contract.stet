@@ -1,6 +1,7 @@
 // A hotel's contract: its seasons, rooms, child discounts and free-night offers.
 import json { Json }
 import time { Date }
+import ./json_errors
 import ./money { Price }
 
 pub type Name = Text where not it.is_blank(), "can't be blank"
@@ -129,14 +130,29 @@ pub fn Contract.parse(source: [u8]) -> Contract {
   parsed
 }
 
+// What can still be read of a discount that breaks one of its two rules.
+data RefusedDiscount { name: Text, min_age: Age = 0, max_age: Age }
+
+RefusedDiscount is Json
+
 // The reader refuses a discount with both a percentage and a fixed price, or neither, by its place
 // in the list. This gives its name instead, and is none for any other error.
 fn blame_discount(source: [u8], error: json.Error) -> Text? {
-  if not "{error.reason}".contains("percent_off or fixed_price") { return none }
-  place = try (try error.path.strip_prefix("child_discounts[")).strip_suffix("]")
-  doc = json.parse(source) catch _ { return none }
-  name = try doc.at("child_discounts").item(try place.to_int()).at("name").as_text()
-  "{name} {error.reason}"
+  culprit = try json_errors.culprit_in(
+    source,
+    error,
+    "child_discounts",
+    item => item.decode<RefusedDiscount>() catch _ { none },
+  )
+  discount = culprit.identity
+
+  // The reader tests the ages first, so if they're in order, it's the other rule that's broken.
+  breaks_a_rule = culprit.field is none and error.has_own_message()
+  if breaks_a_rule and discount.min_age <= discount.max_age {
+    "{discount.name} {error.reason}"
+  } else {
+    none
+  }
 }
 
 fn Contract.check_seasons(self) {

@@ -56,3 +56,12 @@ test "a discount with a percentage and a fixed price, or neither, is refused by 
     == "Kids rate needs either percent_off or fixed_price, but not both"
   expect refusal(`"percent_off": 50,`, "").starts_with("First child needs either")
 }
+
+test "any other mistake in such a discount is still given by its place" {
+  source = sample_with(kids_rate.replace("40", `40, "percent_off": 50`))
+  expect refusal(`"Kids rate", "min_age": 2`, `"Kids rate", "min_age": 12`, source)
+    == `"child_discounts[6]": min_age is above max_age`
+  expect refusal("40", each("-1", `40, "nth_child": 0`, `40, "rooms": []`), source)
+    .starts_with(`"child_discounts[6].`)
+  expect refusal("40", `40, "beds": 1`, source).starts_with(`"child_discounts[6]": line 55: `)
+}

@@ -5,6 +5,7 @@ import json
 import ./archive { Archive, NoNumbersLeft }
 import ./audit
 import ./contract { Contract }
+import ./json_errors { Culprit }
 
 // With no contract file, the sample that's built in is used.
 pub data Storage { contract_file: Path?, quotes_file: Path, export_file: Path }
@@ -39,22 +40,14 @@ pub fn Storage.has_contract_changed(self, loaded: Source) -> Bool {
 // The screen stands still while another run has the file, so this doesn't wait long.
 const wait_for_turn = 5s
 
-// A path such as quotes[1].saved_at gives a quote's place in the file, which a planner would take
-// for its number. Returns the number, if it can be read, and the rest of the path.
-fn locate_in_quote(contents: [u8], path: Str) -> (Int, Text)? {
-  (place, rest) = (try path.strip_prefix("quotes[")).cut_text("].")
-  doc = json.parse(contents) catch _ { return none }
-  number = try doc.at("quotes").item(try place.to_int()).at("number").as_int()
-  (number, try rest)
-}
-
 fn Storage.decode_archive(self, contents: [u8]) -> Archive {
   claim if succeeds {
     every saved in result.quotes { audit.flaw_in(saved.quote) is none }
   }
 
   archive = json.decode_saved<Archive>(contents) catch e {
-    message = if locate_in_quote(contents, e.path) is some((number, field)) {
+    culprit = json_errors.culprit_in(contents, e, "quotes", item => item.at("number").as_int())
+    message = if culprit is some(Culprit { identity: number, field: some(field) }) {
       "{@quotes_file.display()}: quote {number} can't be read: {field}: {e.reason}"
     } else {
       "{@quotes_file.display()} doesn't hold saved quotes: {e}"
