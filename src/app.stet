@@ -13,7 +13,7 @@ import ./quote { Quote }
 import ./report { Report }
 import ./saved_report
 import ./stay { Stay }
-import ./storage { Source, Storage }
+import ./storage { Storage, WatchedFile }
 
 pub table Page | key: Char | title: Str {
   form         | '1'       | "Form"
@@ -43,8 +43,8 @@ pub data CachedReport { saved: Quote, terms: Contract, report: Report }
 pub data App {
   storage: Storage,
   form: Form,
-  // What the form's contract was loaded from, and whether its file differed at the last key.
-  contract_source: Source?,
+  // The file that the form's contract was loaded from, and whether it differed at the last key.
+  watched_file: WatchedFile?,
   is_contract_outdated: Bool = false,
   // Shared, since the App is copied at every key.
   archive: Frozen<Archive>,
@@ -62,17 +62,12 @@ pub data App {
 }
 
 pub fn App.open(storage: Storage) -> App {
-  (terms, contract_source) = storage.read_contract()
-  App {
-    storage,
-    form: Form.blank(terms),
-    contract_source,
-    archive: Frozen.of(storage.read_archive()),
-  }
+  (terms, watched_file) = storage.read_contract()
+  App { storage, form: Form.blank(terms), watched_file, archive: Frozen.of(storage.read_archive()) }
 }
 
 pub fn App.check_contract_file(edit self) {
-  @is_contract_outdated = @contract_source is some(loaded) and @storage.has_contract_changed(loaded)
+  @is_contract_outdated = @watched_file is some(file) and file.has_changed()
 }
 
 pub fn App.reload_contract(edit self) {
@@ -81,7 +76,7 @@ pub fn App.reload_contract(edit self) {
     return
   }
 
-  (terms, source) = @storage.read_contract() catch e {
+  (terms, watched_file) = @storage.read_contract() catch e {
     @notice = :failed("Still using the earlier contract. {e.message}")
     return
   }
@@ -90,7 +85,7 @@ pub fn App.reload_contract(edit self) {
     if terms == @form.terms { "The contract is unchanged." } else { "Loaded the changed contract." }
   )
   @form.set_terms(terms)
-  @contract_source = source
+  @watched_file = watched_file
   @is_contract_outdated = false
 }
 

@@ -12,11 +12,12 @@ pub data Storage { contract_file: Path?, quotes_file: Path, export_file: Path }
 
 pub data StorageError { message: Text }
 
-// The text of a contract's file. It's shared, since the App is copied at every key.
-pub type Source = Frozen<List<u8>>
+// A contract's file, and the text that was loaded from it. That's shared, since the App is copied
+// at every key.
+pub type WatchedFile { path: Path, loaded: Frozen<List<u8>> }
 
-// The sample has no source to look at again, and nor does a pipe, which gives its text only once.
-pub fn Storage.read_contract(self) -> (Contract, Source?) {
+// The sample has no file to watch, and nor does a pipe, which gives its text only once.
+pub fn Storage.read_contract(self) -> (Contract, WatchedFile?) {
   path = @contract_file else return (Contract.sample(), none)
   (kind, source) = (io.stat(path)?.kind, io.read(path)) catch e {
     fail StorageError { message: "{e.unquoted()}" }
@@ -26,15 +27,14 @@ pub fn Storage.read_contract(self) -> (Contract, Source?) {
     fail StorageError { message: "{path.display()}: {e.reason}" }
   }
 
-  (terms, if kind == :file { Frozen.of(source) } else { none })
+  (terms, if kind == :file { WatchedFile { path, loaded: Frozen.of(source) } } else { none })
 }
 
 // A file that can't be read counts as changed. This runs at every key, so it doesn't wait for a
 // pipe that has taken the file's place, or read on past the size that was loaded.
-pub fn Storage.has_contract_changed(self, loaded: Source) -> Bool {
-  path = @contract_file else return false
-  now = file_details.open_regular_file(path).read_all(loaded.value.size) catch _ { return true }
-  now != loaded.value
+pub fn WatchedFile.has_changed(self) -> Bool {
+  now = file_details.open_regular_file(@path).read_all(@loaded.value.size) catch _ { return true }
+  now != @loaded.value
 }
 
 // The screen stands still while another run has the file, so this doesn't wait long.

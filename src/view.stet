@@ -12,6 +12,7 @@ import ./screens/styles
 const max_currency_width = 18
 
 pub fn show(edit app: App) {
+  // This only wants to hear of each key, so it returns false, which passes the key on to the page.
   ui.intercept_keys(_ => {
     app.notice = none
     app.check_contract_file()
@@ -72,7 +73,7 @@ fn footer(app: App) {
   if app.dialog is not none {
     return ui.column(height: :fixed(2), () => {
       ui.spacer()
-      if app.is_contract_outdated { ui.text(outdated, style: styles.bad) }
+      last_row(app)
     })
   }
 
@@ -80,8 +81,17 @@ fn footer(app: App) {
   match app.notice {
     some(:done(message)) => ui.text(message, style: styles.good)
     some(:failed(message)) => ui.text(message, style: styles.bad)
-    none => if not app.is_contract_outdated { styles.hints(common_keys) }
+    none => {}
   }
 
-  if app.is_contract_outdated { ui.text(outdated, style: styles.bad) }
+  last_row(app)
+}
+
+// The warning stays whatever else is shown, but the common keys give way to anything.
+fn last_row(app: App) {
+  if app.is_contract_outdated {
+    ui.text(outdated, style: styles.bad)
+  } else if app.dialog is none and app.notice is none {
+    styles.hints(common_keys)
+  }
 }
