@@ -1,10 +1,10 @@
 // The form's party and nights, priced on every arrival date.
-import unicode
 import extra/term_ui as ui
 import /src/app { App }
 import /src/calendar { Calendar, Row }
 import /src/report { Tone }
 import ./report_view
+import ./widths
 
 table Column | title: Str | align: ui.Align {
   first      | "From"     | :left
@@ -30,17 +30,7 @@ fn cell(row: Row, column: Column) -> (Text, Tone) {
   }
 }
 
-fn Column.whole_width(self, rows: [Row]) -> Size {
-  var widest = unicode.display_width(@title)
-  for row in rows {
-    widest = max(widest, unicode.display_width(cell(row, self).0))
-  }
-
-  widest
-}
-
 const gap = 2
-const scrollbar_width = 1
 
 // The columns on each of a row's lines.
 type Layout = List<List<(Column, ui.Length)>>
@@ -54,7 +44,7 @@ fn lay_out(columns: [Column], rows: [Row], width: Int) -> Layout {
       continue
     }
 
-    whole = column.whole_width(rows)
+    whole = widths.whole_column(column.title, rows, row => cell(row, column).0)
     if used > 0 and used + whole > width {
       lines.push([])
       used = 0
@@ -82,7 +72,7 @@ fn show_row(layout: Layout, cell_in: fn(Column) -> (Text, Tone)) {
 fn show_rows(columns: [Column], rows: [Row], selected: Size) -> Size {
   var now_selected = selected
   ui.with_size((width, _) => {
-    layout = lay_out(columns, rows, width - scrollbar_width)
+    layout = lay_out(columns, rows, width - widths.scrollbar)
     show_row(layout, column => (column.title, :heading))
     now_selected = ui.list(
       "calendar",

@@ -4,9 +4,9 @@ import extra/term_ui as ui
 import extra/tui { Style }
 import /src/report { Line, Report, Tone }
 import ./styles
+import ./widths
 
 const sideways_step = 8
-const scrollbar_width = 1
 
 type Sideways { columns: Size = 0 }
 Sideways is Bytes
@@ -28,7 +28,7 @@ pub fn show(name: Str, report: Report) {
     bytes.try_decode<Sideways>,
     bytes.encode_to<Sideways>,
     (edit state) => ui.with_size((width, _) => {
-      furthest = max(report.table_width() - (width - scrollbar_width), 0)
+      furthest = max(report.table_width() - (width - widths.scrollbar), 0)
       hidden = min(state.columns, furthest)
       ui.scroll_list("lines", report.line_count(), at => show_line(report.line(at), hidden))
       if ui.is_pressed(:right) { state.columns = min(hidden + sideways_step, furthest) }

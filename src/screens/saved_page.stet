@@ -1,11 +1,11 @@
 // The saved quotes, newest first, and how the selected one fares under today's contract.
-import unicode
 import zone
 import extra/term_ui as ui
 import /src/app { App }
 import /src/archive { SavedQuote }
 import /src/money
 import ./report_view
+import ./widths
 
 const max_list_rows = 4
 
@@ -31,15 +31,6 @@ fn cell(saved: SavedQuote, column: Column) -> Text {
   }
 }
 
-fn Column.whole_width(self, rows: [SavedQuote]) -> Int {
-  var widest = unicode.display_width(@title)
-  for saved in rows {
-    widest = max(widest, unicode.display_width(cell(saved, self)))
-  }
-
-  widest
-}
-
 const never_cut: List<Column> = [:number, :arrival, :nights, :price]
 
 // What the hotel and the party keep between them, even if the time has to be cut for it.
@@ -48,18 +39,23 @@ const min_names_width = 6
 // A table that's too wide would cut every column, the price included. So this makes them fit, by
 // cutting the hotel and the party. If both are long, the hotel gets two thirds of their room.
 fn columns_for(rows: [SavedQuote], width: Size) -> List<ui.TableColumn> {
+  whole = Map.of(
+    Column.all,
+    column => (column, widths.whole_column(column.title, rows, saved => cell(saved, column))),
+  )
+
   // Each column is followed by a gap, or by the scrollbar.
-  spare = width - Column.all.size - never_cut.sum(column => column.whole_width(rows))
-  for_time = min(Column.saved_at.whole_width(rows), spare - min_names_width)
+  spare = width - Column.all.size - never_cut.sum(column => whole[column])
+  for_time = min(whole[:saved_at], spare - min_names_width)
   for_names = spare - for_time
-  hotel_limit = max(for_names - Column.party.whole_width(rows), for_names * 2 / 3)
+  hotel_limit = max(for_names - whole[:party], for_names * 2 / 3)
   Column.all.map(column => ui.TableColumn {
     title: column.title,
     align: column.align,
     width: match column {
-      :number | :arrival | :nights | :price => :fixed(column.whole_width(rows))
+      :number | :arrival | :nights | :price => :fixed(whole[column])
       :saved_at => :fixed(max(for_time, 0))
-      :hotel => :fixed(min(column.whole_width(rows), hotel_limit))
+      :hotel => :fixed(min(whole[column], hotel_limit))
       :party => :fill
     },
   })
