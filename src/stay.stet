@@ -24,7 +24,7 @@ pub fn Stay.starting(arrival: Date, nights: Positive) -> Stay? {
   Stay.between(arrival, try arrival.plus_days(nights))
 }
 
-// The week that begins on this day, or the calendar's last if that wouldn't fit.
+// The week that begins on this day, or the one that ends on 9999-12-31 if it would end later.
 pub fn Stay.week_from(arrival: Date) -> Stay {
   departure = arrival.plus_days(7) else Date { year: 9999, month: 12, day: 31 }
   Stay { arrival: Date.from_day_number(departure.day_number() - 7), departure }

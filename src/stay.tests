@@ -25,13 +25,13 @@ test "the first night that has no season is named" {
   }
 }
 
-test "a stay can't be moved to no nights, or off the calendar" {
+test "a stay can't be moved to no nights, or past the last date" {
   expect stay_from("2027-06-01", 2).moved(1, 1) == stay_from("2027-06-02", 2)
   expect stay_from("2027-06-01", 1).moved(0, -1) is none
   expect stay_from("9999-12-30", 1).moved(1, 1) is none
 }
 
-test "there's a week to start from, even at the end of the calendar" {
+test "there's a week to start from, even just before the last date" {
   expect Stay.week_from(date("2027-04-01")) == stay_from("2027-04-01", 7)
   expect Stay.week_from(date("9999-12-30")) == stay_from("9999-12-24", 7)
 }
