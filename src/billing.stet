@@ -237,7 +237,6 @@ fn Bill.apply(edit self, offer: Offer) {
     every earlier in 0..later { is_freed_before(before, in_turn[earlier], in_turn[later]) }
   }
 
-  prove left <= in_turn.sum(each => before[each].stretch.nights)
   for turn, at in in_turn {
     invariant @charges.sum(charge => charge.free_nights) + left == due
     invariant left <= in_turn[turn..].sum(each => before[each].stretch.nights)

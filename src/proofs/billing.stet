@@ -8,23 +8,6 @@ spec fn have_same_prices(these: [Charge], those: [Charge]) -> Bool {
   }
 }
 
-proof fn a_night_has_one_price(
-  one: Charge,
-  other: Charge,
-  terms: Contract,
-  room: RoomType,
-  guests: [Traveler],
-  with_child_discounts: Bool,
-) {
-  require one.stretch == other.stretch
-  require one.is_due(terms, room, guests, with_child_discounts)
-  require other.is_due(terms, room, guests, with_child_discounts)
-
-  claim one.nightly_cents() == other.nightly_cents()
-
-  prove every at, fare in one.fares { fare.price == other.fares[at].price }
-}
-
 proof fn nights_have_one_price(
   these: [Charge],
   those: [Charge],
@@ -39,9 +22,7 @@ proof fn nights_have_one_price(
 
   claim have_same_prices(these, those)
 
-  prove every at, charge in these { charge.nightly_cents() == those[at].nightly_cents() } by {
-    a_night_has_one_price(charge, those[at], terms, room, guests, with_child_discounts)
-  }
+  prove every at, charge in these { charge.nightly_cents() == those[at].nightly_cents() }
 }
 
 // If one list had more nights free in some stretch, it would have fewer in another, and each of
