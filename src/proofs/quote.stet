@@ -107,7 +107,6 @@ proof fn the_search_covers(
   plans: [Plan],
   rival: Arrangement,
 ) {
-  require stretches.size <= 1 << 48 and vacancies.size <= 1 << 48
   require is_stock(terms, party, stretches, vacancies)
   require search.is_unbeaten(vacancies, vacancies.size, party.everyone(), plans)
   require is_valid(terms, party, stretches, rival.bookings)
@@ -126,7 +125,6 @@ proof fn someone_is_an_adult(
   stretches: [Stretch],
   rival: Arrangement,
 ) {
-  require stretches.size <= 1 << 48
   require party.travelers.size > 0 and is_valid(terms, party, stretches, rival.bookings)
 
   claim party.travelers.count(traveler => traveler.age >= terms.adult_age) > 0
