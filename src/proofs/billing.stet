@@ -21,8 +21,6 @@ proof fn nights_have_one_price(
   require are_due(those, terms, room, stretches, guests, with_child_discounts)
 
   claim have_same_prices(these, those)
-
-  prove every at, charge in these { charge.nightly_cents() == those[at].nightly_cents() }
 }
 
 // If one list had more nights free in some stretch, it would have fewer in another, and each of
